@@ -1,0 +1,91 @@
+// Each drop that reaches the floor leaves a little lime, and enough of it makes a stalagmite.
+import json { Json }
+import ./cavern { Cell }
+import ./layout { Layout }
+
+// In rows.
+pub type Height = Int where 0 <= it <= 4
+
+// How many drops it takes to reach each height. Each row takes longer than the last, so that the
+// first comes within a minute and the cave is still changing half an hour later.
+const lime_for_height = [0, 30, 100, 300, 800]
+
+type Lime = Int where 0 <= it <= 800
+
+// The lime in each column.
+pub type Floor { lime: Map<Int, Lime> }
+pub Floor is Json
+
+pub fn Floor.new() -> Floor { Floor { lime: Map() } }
+
+fn Floor.lime_in(self, column: Int) -> Lime { @lime.get(column) else 0 }
+
+fn height_for(lime: Lime) -> Height {
+  for height in reverse 1..lime_for_height.size {
+    if lime >= lime_for_height[height] { return height }
+  }
+
+  0
+}
+
+// How tall a stalagmite can grow here before it meets a piece.
+fn headroom(layout: Layout, column: Int) -> Height {
+  claim every cell, _ in layout.pieces {
+    if cell.column == column { cell.row < layout.cavern.rows - result }
+  }
+
+  for height in 0..4 {
+    invariant every cell, _ in layout.pieces {
+      if cell.column == column { cell.row < layout.cavern.rows - height }
+    }
+
+    if layout.pieces.has(Cell { column, row: layout.cavern.rows - 1 - height }) { return height }
+  }
+
+  4
+}
+
+// Lime doesn't build up behind a piece, or the stalagmite would shoot up once the piece was gone.
+fn most_lime(layout: Layout, column: Int) -> Lime {
+  room = headroom(layout, column)
+  if lime_for_height.get(room + 1) is some(too_much) { too_much - 1 } else { lime_for_height[room] }
+}
+
+pub fn Floor.height(self, layout: Layout, column: Int) -> Height {
+  min(height_for(@lime_in(column)), headroom(layout, column))
+}
+
+// How far a column is on its way to the next height, from 0 to 1.
+pub fn Floor.progress(self, column: Int) -> F64 {
+  lime = @lime_in(column)
+  height = height_for(lime)
+  next = lime_for_height.get(height + 1) else return 1.0
+  F64(lime - lime_for_height[height]) / F64(next - lime_for_height[height])
+}
+
+// Whether a drop's fall ends at this cell, in the pool or on a stalagmite.
+pub fn Floor.catches(self, layout: Layout, cell: Cell) -> Bool {
+  // A stalagmite never swallows a piece, and no drop falls through the floor.
+  claim if layout.pieces.has(cell) { not result }
+  claim if cell.row >= layout.cavern.rows { result }
+
+  cell.row >= layout.cavern.rows - @height(layout, cell.column)
+}
+
+pub fn Floor.deposit(edit self, layout: Layout, column: Int) {
+  // Nothing grows but where the drop landed.
+  claim every other: Int {
+    other == column or @lime_in(other) == (old self).lime_in(other)
+  }
+
+  @lime[column] = min(@lime_in(column) + 1, most_lime(layout, column))
+}
+
+pub fn Floor.chip(edit self, column: Int) { _ = @lime.swap_remove(column) }
+
+// Snaps off each stalagmite below any piece that has been set in it.
+pub fn Floor.fit(edit self, layout: Layout) {
+  for column in @lime.keys() {
+    @lime[column] = min(@lime_in(column), most_lime(layout, column))
+  }
+}
