@@ -1,0 +1,43 @@
+// A cave with its water running.
+import ./floor { Floor }
+import ./layout { Layout }
+import ./water { Strike, Water }
+
+// The part of a grotto that's made of stone, which is what Undo brings back.
+pub data Cave { layout: Layout = Layout(), floor: Floor = Floor() }
+
+pub type Grotto {
+  pub readonly cave: Cave,
+  pub readonly water: Water,
+  pub readonly leaked: Int,
+  pub readonly ticks: Int,
+}
+  // Every drop is falling, held in a cup or counted as drained.
+  claim @leaked == @water.total()
+  // No cup is ever left holding as many drops as its mark.
+  claim @water.fits(@cave.layout)
+
+pub fn Grotto.new(take cave: Cave) -> Grotto {
+  cave.floor.fit(cave.layout)
+  Grotto { cave, water: Water(), leaked: 0, ticks: 0 }
+}
+
+pub fn Grotto.tick(edit self) -> List<Strike> {
+  strikes = @water.advance(@cave.layout, edit @cave.floor)
+  if @ticks % @cave.layout.leak.ticks_apart == 0 {
+    @water.drip()
+    @leaked += 1
+  }
+
+  @ticks += 1
+  strikes
+}
+
+// Changes the cave while its water goes on running.
+pub fn Grotto.rebuild(edit self, take cave: Cave) {
+  claim @leaked == old @leaked
+
+  cave.floor.fit(cave.layout)
+  @water.settle(cave.layout)
+  @cave = cave
+}

@@ -1,0 +1,179 @@
+// Where each drop is, and what happens when it lands on something.
+import ./cavern { Cavern, Cell }
+import ./floor { Floor, Height }
+import ./layout { Layout, Mark, Slope }
+
+// Everything happens on a tick, which is what keeps the drips in time with each other.
+pub const ticks_per_row = 2
+
+// What a drop has just left.
+pub type Source = leak | air | ledge | cup | hollow
+
+// A drop that's falling from one cell to another, in the row below.
+pub data Drop { from: Cell, to: Cell, source: Source, ticks_left: Int = ticks_per_row }
+
+pub type Impact = ledge | fill(level: Int) | tip(poured: Int) | ring | pool | stalagmite(Height)
+
+pub data Strike { cell: Cell, impact: Impact }
+
+pub type Water {
+  pub readonly falling: List<Drop>,
+  pub readonly drained: Int,
+  levels: Map<Cell, Size>,
+  // The two-way ledges whose next drop goes to the right.
+  leaning_right: Set<Cell>,
+}
+
+pub fn Water.new() -> Water {
+  Water { falling: [], drained: 0, levels: Map(), leaning_right: Set() }
+}
+
+pub fn Water.level(self, cell: Cell) -> Int { @levels.get(cell) else 0 }
+
+pub fn Water.held(self) -> Int { @levels.values().sum() }
+
+pub fn Water.leans_right(self, cell: Cell) -> Bool { @leaning_right.has(cell) }
+
+pub spec fn Water.total(self) -> Int { @falling.size + @levels.values().sum() + @drained }
+
+// Water is held only in cups, and each holds fewer drops than its mark.
+pub spec fn Water.fits(self, layout: Layout) -> Bool {
+  every cell, level in @levels { can_hold(layout, cell, level) }
+}
+
+fn can_hold(layout: Layout, cell: Cell, level: Int) -> Bool {
+  layout.at(cell) is some(:cup(mark)) and level < mark
+}
+
+pub fn Water.drip(edit self) { @fall(Cell { column: 0, row: -1 }, :leak) }
+
+fn Water.fall(edit self, from: Cell, source: Source) {
+  @falling.push(Drop { from, to: from.below(), source })
+}
+
+// Moves every drop on by a tick, and returns what they struck.
+pub fn Water.advance(edit self, layout: Layout, edit floor: Floor) -> List<Strike> {
+  proved require @fits(layout)
+  claim @fits(layout) and @total() == old @total()
+
+  var strikes = List<Strike>()
+  drops = replace(edit @falling, [])
+  for index, drop in drops {
+    invariant @fits(layout) and @total() + drops.size - index == old @total()
+
+    if drop.ticks_left > 1 {
+      @falling.push(Drop { ..drop, ticks_left: drop.ticks_left - 1 })
+    } else if @land(drop, layout, edit floor) is some(impact) {
+      strikes.push(Strike { cell: drop.to, impact })
+    }
+  }
+
+  strikes
+}
+
+// Takes in a drop that has reached its cell. This returns none if it passes in silence.
+fn Water.land(edit self, drop: Drop, layout: Layout, edit floor: Floor) -> Impact? {
+  proved require @fits(layout)
+  claim @fits(layout) and @total() == old @total() + 1
+
+  // A cup tips on exactly the drop that brings it to its mark, and then pours all that it held.
+  spec count = (old self).level(drop.to) + 1
+  claim if layout.at(drop.to) is some(:cup(mark)) {
+    if count == mark {
+      result == :tip(mark) and @level(drop.to) == 0 and @falling.size == old @falling.size + mark
+    } else {
+      result is some(:fill(_)) and @level(drop.to) == count and @falling == old @falling
+    }
+  }
+
+  claim every other: Cell { other == drop.to or @level(other) == (old self).level(other) }
+
+  // No drop is counted as drained until it reaches the pool or a stalagmite.
+  claim @drained == old @drained + (if (old floor).catches(layout, drop.to) { 1 } else { 0 })
+
+  cell = drop.to
+  match layout.at(cell) {
+    some(:cup(mark)) => @fill(cell, mark)
+    some(:ledge(slope)) => @shed(cell, slope, layout.cavern)
+    some(:hollow(_)) => {
+      // A drop rings a body as it enters, and then seeps through the rest of it.
+      @fall(cell, :hollow)
+      if drop.source == :hollow { none } else { :ring }
+    }
+    none if floor.catches(layout, cell) => @drain(cell.column, layout, edit floor)
+    none => {
+      @fall(cell, :air)
+      none
+    }
+  }
+}
+
+fn Water.fill(edit self, cell: Cell, mark: Mark) -> Impact {
+  level = @level(cell) + 1
+  if level < mark {
+    @levels[cell] = level
+    return :fill(level)
+  }
+
+  @levels[cell] = 0
+  @falling.append(stream_from(cell, level))
+  :tip(level)
+}
+
+// A cup's drops fall a tick apart, so they play a quick run on whatever is below.
+fn stream_from(cup: Cell, count: Int) -> List<Drop> {
+  List.filled_by(count, place => Drop {
+    from: cup,
+    to: cup.below(),
+    source: :cup,
+    ticks_left: ticks_per_row + place,
+  })
+}
+
+fn Water.shed(edit self, cell: Cell, slope: Slope, cavern: Cavern) -> Impact {
+  goes_right = match slope {
+    :left => false
+    :right => true
+    :both => @leans_right(cell)
+  }
+
+  if goes_right { _ = @leaning_right.swap_remove(cell) } else { _ = @leaning_right.add(cell) }
+  @falling.push(Drop { from: cell, to: off_ledge(cell, goes_right, cavern), source: :ledge })
+  :ledge
+}
+
+// A drop that's thrown against the wall comes back under its ledge.
+pub fn off_ledge(ledge: Cell, goes_right: Bool, cavern: Cavern) -> Cell {
+  column = ledge.column + (if goes_right { 1 } else { -1 })
+  Cell { column: column.clamp(-cavern.reach, cavern.reach), row: ledge.row + 1 }
+}
+
+fn Water.drain(edit self, column: Int, layout: Layout, edit floor: Floor) -> Impact {
+  height = floor.height(layout, column)
+  floor.deposit(layout, column)
+  @drained += 1
+  if height == 0 { :pool } else { :stalagmite(height) }
+}
+
+// After a change to the layout, a cup spills if it has gone, or is now marked too low for what it
+// holds. A drop drains away if the cavern has closed over it.
+pub fn Water.settle(edit self, layout: Layout) {
+  claim @fits(layout) and @total() == old @total()
+
+  levels = copy @levels
+  for cell, _ in levels {
+    invariant @total() == old @total()
+    invariant every cup, level in @levels { _rest.has(cup) or can_hold(layout, cup, level) }
+
+    if not can_hold(layout, cell, @level(cell)) {
+      @falling.append(stream_from(cell, @level(cell)))
+      _ = @levels.swap_remove(cell)
+    }
+  }
+
+  count = @falling.size
+  @falling.retain(
+    drop => drop.to.column.abs() <= layout.cavern.reach and drop.to.row <= layout.cavern.rows
+  )
+  @drained += count - @falling.size
+}
