@@ -1,0 +1,55 @@
+// Keeps the cave's time.
+import ../rules/water { Strike }
+import ./session
+
+const tick_length = 100ms
+
+// A strike's ripples and glow have faded by then.
+const ticks_to_fade = 18
+
+pub data RecentStrike { key id: Int, strike: Strike, tick: Int }
+
+pub var is_paused = false
+pub var recent: List<RecentStrike> = []
+
+// How much of the present tick has passed, from 0 to 1, so that drops can glide between ticks.
+pub var phase = 0.0
+
+var last_tick_at = Clock.monotonic()
+var strike_count = 0
+
+pub fn toggle_pause() { @is_paused = not @is_paused }
+
+// This runs on a timer and not on frames, so that the cave plays on while its tab is hidden.
+task keep_time {
+  run while not @is_paused
+
+  @last_tick_at = Clock.monotonic()
+  loop {
+    due = @last_tick_at + tick_length
+    await sleep(max(due - Clock.monotonic(), 0s))
+
+    // A short delay is made up. After a long one, as when a laptop wakes, the cave doesn't hurry.
+    now = Clock.monotonic()
+    @last_tick_at = if now - due > tick_length { now } else { due }
+    remember(session.tick())
+  }
+}
+
+task follow_frames {
+  run while not @is_paused
+
+  loop {
+    _ = await Window.next_frame()
+    @phase = (F64((Clock.monotonic() - @last_tick_at).ms()) / F64(tick_length.ms())).clamp(0.0, 1.0)
+  }
+}
+
+fn remember(strikes: [Strike]) {
+  tick = session.current.ticks
+  @recent.retain(earlier => tick - earlier.tick < ticks_to_fade)
+  for strike in strikes {
+    @strike_count += 1
+    @recent.push(RecentStrike { id: @strike_count, strike, tick })
+  }
+}
