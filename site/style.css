@@ -14,6 +14,8 @@ body { background: #05070d }
 .grotto {
   --glow: oklch(0.87 0.1 var(--hue));
   --water: oklch(0.95 0.04 215);
+  --stone: oklch(0.6 0.035 var(--rock-hue));
+  --stone-shade: oklch(0.44 0.035 var(--rock-hue));
   --ink: oklch(0.93 0.015 var(--hue));
   --faint: oklch(0.74 0.03 var(--hue));
   --edge: oklch(0.8 0.05 var(--hue) / 0.16);
@@ -37,7 +39,13 @@ h1 { font-size: 2rem; font-weight: 400; font-style: italic; line-height: 1.05; c
 
 .panel { display: flex; flex-direction: column; gap: 1.1rem; padding: 1.5rem 1.25rem; overflow-y: auto }
 .panel > * { flex: none }
+.building { grid-area: building }
 .listening { grid-area: listening }
 
 .panel button { color: inherit; background: oklch(0.8 0.05 var(--hue) / 0.06); border: 1px solid var(--edge); box-shadow: none }
 .panel button:hover:enabled { background: oklch(0.8 0.05 var(--hue) / 0.14) }
+.panel button[aria-pressed="true"]:enabled { background: oklch(0.7 0.1 var(--hue) / 0.2); border-color: oklch(0.85 0.1 var(--hue) / 0.7) }
+
+.caption { margin: 0 0 0.35rem; color: var(--faint); font-size: 0.8rem; font-weight: normal }
+.choices { display: flex; gap: 0.25rem }
+.choices > button { flex: 1; min-width: 0; padding-inline: 0 }

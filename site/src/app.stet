@@ -1,5 +1,7 @@
+import widgets/toasts
 import ./controls/listening { Listening }
 import ./controls/tally { Tally }
+import ./controls/toolbox { Toolbox }
 import ./scene/scene { Scene }
 import ./state/session
 
@@ -9,9 +11,13 @@ view Page() {
       <h1>"The Dripping Grotto"</h1>
     </header>
     <div class="stage"><Scene/></div>
+    <section class="panel building" aria-label="Build">
+      <Toolbox/>
+    </section>
     <section class="panel listening" aria-label="Listen">
       <Listening/>
       <Tally/>
     </section>
+    <toasts.ToastList/>
   </main>
 }

@@ -32,6 +32,10 @@ pub fn Water.level(self, cell: Cell) -> Int { @levels.get(cell) else 0 }
 
 pub fn Water.held(self) -> Int { @levels.values().sum() }
 
+pub fn Water.is_pouring(self, cup: Cell) -> Bool {
+  @falling.any(drop => drop.source == :cup and drop.from == cup)
+}
+
 pub fn Water.leans_right(self, cell: Cell) -> Bool { @leaning_right.has(cell) }
 
 pub spec fn Water.total(self) -> Int { @falling.size + @levels.values().sum() + @drained }

@@ -36,6 +36,21 @@ pub fn frame_of(cavern: Cavern) -> Frame {
 
 pub fn Frame.view_box(self) -> Text { "{-@half_width} {@top} {2.0 * @half_width} {@height}" }
 
+// The cell under a point of an element that's `width` by `height` pixels. The browser draws the
+// frame as large as will fit in that element, and in its middle.
+pub fn cell_under(cavern: Cavern, pixel: Point, width: F64, height: F64) -> Cell? {
+  frame = frame_of(cavern)
+  scale = min(width / (2.0 * frame.half_width), height / frame.height)
+  x = (pixel.x - width / 2.0) / scale
+  y = (pixel.y - height / 2.0) / scale + frame.top + frame.height / 2.0
+  cell = Cell {
+    column: try (x / cell_size).round().to_int(),
+    row: try (y / cell_size).floor().to_int(),
+  }
+
+  if cavern.has(cell) { cell } else { none }
+}
+
 // How far a drop has come between its two cells. It's below 0 for one at the back of a cup's
 // stream, which hasn't passed the lip yet.
 pub fn progress_of(drop: Drop, phase: F64) -> F64 {
@@ -49,7 +64,7 @@ pub fn position_of(drop: Drop, progress: F64) -> Point {
     :air | :hollow => Point { x: to.x, y: mix(from.y, to.y, progress) }
     :leak => Point { x: to.x, y: mix(from.y + 30.0, to.y, gathering_speed) }
     :cup => Point {
-      x: mix(from.x + 26.0, to.x, progress),
+      x: mix(from.x + 40.0, to.x, progress),
       y: mix(from.y + 55.0, to.y, gathering_speed),
     }
     :ledge => {

@@ -1,0 +1,8 @@
+.tools { display: grid; gap: 0.4rem }
+.tool { justify-content: start; gap: 0.75rem; height: auto; padding: 0.4rem 0.7rem; font-size: 1rem; text-align: start }
+.tool small { display: block; color: var(--faint); font-size: 0.8rem; font-weight: normal }
+.picture { display: grid; place-items: center; width: 2.75rem; height: 2.75rem; font-size: 1.5rem }
+.picture svg { width: 100%; height: 100% }
+
+/* The chisel has no choices, and what's below shouldn't jump when it's picked up. */
+.forms { min-height: 3.8rem }

@@ -1,0 +1,52 @@
+// What the player's tools do to a cave.
+import ./cavern { Cell }
+import ./grotto { Cave }
+import ./layout { Piece }
+
+pub table Tool | title: Str | purpose: Str {
+  hollow       | "Hollow"   | "Rings when struck"
+  ledge        | "Ledge"    | "Splits the drips"
+  cup          | "Cup"      | "Tips when full"
+  chisel       | "Chisel"   | "Clears things away"
+}
+
+// The pieces that this tool can set down.
+pub fn Tool.pieces(self) -> List<Piece> {
+  match self {
+    :hollow => [:hollow(1), :hollow(2), :hollow(3), :hollow(4), :hollow(5), :hollow(6)]
+    :ledge => [:ledge(:left), :ledge(:both), :ledge(:right)]
+    :cup => [:cup(2), :cup(3), :cup(4), :cup(5), :cup(6), :cup(7), :cup(8)]
+    :chisel => []
+  }
+}
+
+pub table tool_for(piece: Piece) -> Tool {
+  :hollow(_) => :hollow
+  :ledge(_)  => :ledge
+  :cup(_)    => :cup
+}
+
+// The next size, slope or mark. After the last, it's the first again.
+fn next_form(piece: Piece) -> Piece {
+  forms = tool_for(piece).pieces()
+  index = forms.find(piece) else panic("every piece belongs to its tool")
+  forms[(index + 1) % forms.size]
+}
+
+// A tap with a piece in hand sets it down, or changes the form of the piece that's already there.
+// With none in hand, it's the chisel's.
+pub fn tap(edit cave: Cave, cell: Cell, in_hand: Piece?) {
+  match (in_hand, cave.layout.at(cell)) {
+    (some(piece), none) => cave.layout.set(cell, piece)
+    (some(_), some(there)) => cave.layout.set(cell, next_form(there))
+    (none, _) => chisel(edit cave, cell)
+  }
+}
+
+pub fn chisel(edit cave: Cave, cell: Cell) {
+  if cave.floor.catches(cave.layout, cell) {
+    cave.floor.chip(cell.column)
+  } else {
+    cave.layout.remove(cell)
+  }
+}

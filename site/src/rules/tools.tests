@@ -1,0 +1,23 @@
+import ./helpers { at }
+import ./sketch { sketch }
+
+test "a tap changes the piece that's there, whatever is in hand" {
+  (before, after) = each((".", "3"), ("a", "b"), ("f", "a"), ("^", ">"), (">", "<"), ("8", "2"))
+  var cave = Cave { layout: sketch([before]) }
+  tap(edit cave, at(0, 0), :cup(3))
+  expect cave.layout == sketch([after])
+}
+
+test "every piece has another form" (piece: Piece) {
+  expect next_form(piece) != piece and tool_for(next_form(piece)) == tool_for(piece)
+}
+
+test "the chisel takes only what it touches" {
+  var cave = Cave { layout: sketch(["a"]) }
+  for _ in 0..30 { cave.floor.deposit(cave.layout, 0) }
+  tap(edit cave, at(0, 0), none)
+  tap(edit cave, at(0, 5), none)
+  expect cave.layout == sketch([]) and cave.floor.height(cave.layout, 0) == 1
+  tap(edit cave, at(0, 6), none)
+  expect cave == Cave {}
+}
