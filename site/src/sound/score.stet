@@ -1,0 +1,28 @@
+// Chooses the sound that each strike makes. All of them are in the scale of the cave's mineral.
+import ../rules/hollows
+import ../rules/layout { Layout }
+import ../rules/tuning { Note }
+import ../rules/water { Strike }
+import ./synth { Timbre }
+
+// `pan` runs from -1 in the left ear to 1 in the right.
+pub data Sound { timbre: Timbre, note: Note, loudness: F64, pan: F64 }
+
+pub fn sound_of(strike: Strike, layout: Layout) -> Sound {
+  claim if strike.impact == :ring { result.note == hollows.note_at(layout, strike.cell) }
+
+  (cell, mineral) = (strike.cell, layout.mineral)
+
+  // Neighboring columns are two steps of the scale apart, so the floor has a tune of its own.
+  floor_step = 1 + (2 * cell.column).floor_mod(5)
+  (timbre, note, loudness) = match strike.impact {
+    :ring => (Timbre.bell, hollows.note_at(layout, cell), 0.5)
+    :ledge => (Timbre.tick, mineral.note(floor_step) + 12, 0.1)
+    :fill(level) => (Timbre.gulp, mineral.note(10 - level), 0.17)
+    :tip(_) => (Timbre.knock, mineral.note(11), 0.36)
+    :pool => (Timbre.plink, mineral.note(floor_step + 2) + 12, 0.14)
+    :stalagmite(height) => (Timbre.chime, mineral.note(floor_step + 1 + height) + 12, 0.15)
+  }
+
+  Sound { timbre, note, loudness, pan: 0.8 * F64(cell.column) / F64(layout.cavern.reach) }
+}
