@@ -35,7 +35,7 @@ body { background: #05070d }
 h1 { font-size: 2rem; font-weight: 400; font-style: italic; line-height: 1.05; color: var(--glow) }
 
 .stage { grid-area: stage; display: grid; grid-template-rows: minmax(0, 1fr) auto; position: relative }
-.scene { position: relative }
+.scene { grid-area: 1 / 1; position: relative }
 
 .panel { display: flex; flex-direction: column; gap: 1.1rem; padding: 1.5rem 1.25rem; overflow-y: auto }
 .panel > * { flex: none }

@@ -1,4 +1,7 @@
 import test_tabs { BrowserTab, css }
+import ./rules/cavern { Cavern }
+import ./sound/score { Sound }
+import ./sound/speaker { Speaker }
 
 // Falling, held, drained and the total.
 pub fn tally(tab: BrowserTab) -> List<Text> { tab.texts(css(".tally dd")) }
@@ -15,3 +18,21 @@ pub fn tap(tab: BrowserTab, column: Int, row: Int) {
 
 // The note that's written on each body of hollows.
 pub fn notes(tab: BrowserTab) -> List<Text> { tab.texts(css("#cave .note")) }
+
+pub shared type FakeSpeaker {
+  pub sounds: List<Sound> = [],
+  pub caverns: List<Cavern> = [],
+  pub level: F64 = 0.0,
+}
+
+pub FakeSpeaker is Speaker {
+  fn switch_on(self) -> Bool { true }
+
+  fn set_level(edit self, level: F64) { @level = level }
+
+  fn set_cavern(edit self, cavern: Cavern) { @caverns.push(cavern) }
+
+  fn play_tick(edit self, sounds: [Sound], _gap: Duration) { @sounds.extend(sounds) }
+
+  fn play_now(edit self, sound: Sound) { @sounds.push(sound) }
+}

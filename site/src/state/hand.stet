@@ -2,6 +2,7 @@
 import ../rules/cavern { Cell }
 import ../rules/layout { Piece }
 import ../rules/tools { Tool, tool_for }
+import ./audio
 import ./session
 
 pub var tool = Tool.hollow
@@ -18,4 +19,5 @@ pub fn choose(chosen: Piece) { @choices[tool_for(chosen)] = chosen }
 
 pub fn tap(cell: Cell) {
   session.change((edit cave) => tools.tap(edit cave, cell, @piece))
+  audio.audition(cell)
 }

@@ -1,5 +1,6 @@
 // Keeps the cave's time.
 import ../rules/water { Strike }
+import ./audio
 import ./session
 
 const tick_length = 100ms
@@ -32,7 +33,9 @@ task keep_time {
     // A short delay is made up. After a long one, as when a laptop wakes, the cave doesn't hurry.
     now = Clock.monotonic()
     @last_tick_at = if now - due > tick_length { now } else { due }
-    remember(session.tick())
+    strikes = session.tick()
+    audio.play_tick(strikes, tick_length)
+    remember(strikes)
   }
 }
 
