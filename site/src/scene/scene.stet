@@ -6,6 +6,7 @@ import ./backdrop { Backdrop }
 import ./built { Hollows, LedgesAndCups }
 import ./drops { Bead, Drops, Splashes }
 import ./geometry { Point, cell_under, frame_of }
+import ./stalagmites { Stalagmites }
 
 pub view Scene() {
   live cavern = session.layout.cavern
@@ -19,6 +20,7 @@ pub view Scene() {
       aria-label="The cave"
       on.click={if cell_at(event) is some(cell) { hand.tap(cell) }}
     >
+      <Stalagmites/>
       <Bead/>
       <Drops/>
       <Hollows/>
