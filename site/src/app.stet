@@ -1,5 +1,6 @@
 import widgets/toasts
 import ./controls/listening { Listening, SoundInvitation }
+import ./controls/shaping { CavernSize, History, LeakRate, Minerals }
 import ./controls/tally { Tally }
 import ./controls/toolbox { Toolbox }
 import ./scene/scene { Scene }
@@ -20,9 +21,13 @@ view Page() {
     </div>
     <section class="panel building" aria-label="Build">
       <Toolbox/>
+      <History/>
     </section>
     <section class="panel listening" aria-label="Listen">
       <Listening/>
+      <CavernSize/>
+      <LeakRate/>
+      <Minerals/>
       <Tally/>
     </section>
     <toasts.ToastList/>

@@ -13,7 +13,7 @@ pub type Piece = ledge(Slope) | cup(Mark) | hollow(HollowSize)
 Piece is Json
 
 pub table Leak | title: Str    | ticks_apart: Int {
-  seep         | "Seep"        | 16
+  seep         | "Seep"        | 20
   slow         | "Slow drip"   | 12
   steady       | "Steady drip" | 8
   quick        | "Quick drip"  | 6

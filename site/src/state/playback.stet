@@ -3,7 +3,7 @@ import ../rules/water { Strike }
 import ./audio
 import ./session
 
-const tick_length = 100ms
+pub const tick_length = 100ms
 
 // A strike's ripples and glow have faded by then.
 const ticks_to_fade = 18

@@ -1,4 +1,5 @@
 // The grotto that's on the screen.
+import extra/undo
 import widgets/toasts
 import ../rules/grotto { Cave, Grotto }
 import ../rules/layout { Refusal }
@@ -10,17 +11,33 @@ pub var current = Grotto(Cave {})
 pub live layout = @current.cave.layout
 pub live floor = @current.cave.floor
 
+var history = undo.History<Cave>.new(max_steps: 200)
+pub live can_undo = @history.can_undo()
+pub live can_redo = @history.can_redo()
+
 pub fn tick() -> List<Strike> { @current.tick() }
 
 // Changes the cave, or tells the player why it can't be done.
 pub fn change(make_change: fn(edit Cave) fails Refusal) {
   var cave = copy @current.cave
-  make_change(edit cave) catch refusal {
+  @history.change(edit cave, make_change) catch refusal {
     toasts.show(reason_for(refusal))
     return
   }
 
   @current.rebuild(cave)
+}
+
+pub fn start_over() { change((edit cave) => cave = Cave {}) }
+
+pub fn go_back() {
+  var cave = copy @current.cave
+  if @history.undo(edit cave) { @current.rebuild(cave) }
+}
+
+pub fn go_forward() {
+  var cave = copy @current.cave
+  if @history.redo(edit cave) { @current.rebuild(cave) }
 }
 
 table reason_for(refusal: Refusal) -> Str {
