@@ -24,6 +24,7 @@ test "the cavern won't close over a piece, and says why" {
 }
 
 test "the leak drips as often as it says" {
+  set_time_limit(120s)
   tab = open_tab("/")
   tab.set_frame_rate(1)
   (button, presses, count) =

@@ -1,12 +1,16 @@
-// The picture of the cave.
+// The picture of the cave, which the player builds in.
 import ../rules/cavern { Cell }
 import ../state/hand
 import ../state/session
+import ./aids { CellMarks, Cursor, Routes }
 import ./backdrop { Backdrop }
 import ./built { Hollows, LedgesAndCups }
 import ./drops { Bead, Drops, Splashes }
 import ./geometry { Point, cell_under, frame_of }
 import ./stalagmites { Stalagmites }
+
+const main_button = 0
+const right_button = 2
 
 pub view Scene() {
   live cavern = session.layout.cavern
@@ -18,16 +22,32 @@ pub view Scene() {
       viewBox={frame_of(@cavern).view_box()}
       role="img"
       aria-label="The cave"
-      on.click={if cell_at(event) is some(cell) { hand.tap(cell) }}
+      class.aiming={hand.cursor is not none}
+      class.carrying={hand.lifted is not none}
+      on.pointerdown={press(event)}
+      on.pointermove={hand.point_at(cell_at(event), event.id)}
+      on.pointerup={hand.release(event.id)}
+      on.pointerleave={hand.point_at(none, event.id)}
+      on.pointercancel={hand.cancel()}
+      on.contextmenu={event.prevent_default()}
     >
+      <CellMarks cavern={@cavern}/>
+      <Routes/>
       <Stalagmites/>
       <Bead/>
       <Drops/>
       <Hollows/>
       <LedgesAndCups/>
       <Splashes/>
+      <Cursor/>
     </svg>
   </div>
+}
+
+fn press(event: PointerEvent) {
+  cell = cell_at(event) else return
+  if event.button == main_button { hand.press_on(cell, event.id) }
+  if event.button == right_button { hand.chisel(cell) }
 }
 
 fn cell_at(event: PointerEvent) -> Cell? {

@@ -1,6 +1,6 @@
-// What the player is holding.
+// What the player is holding, and where they're pointing it.
 import ../rules/cavern { Cell }
-import ../rules/layout { Piece }
+import ../rules/layout { Layout, Piece }
 import ../rules/tools { Tool, tool_for }
 import ./audio
 import ./session
@@ -13,6 +13,45 @@ pub var choices = Map.of(first_choices, piece => (tool_for(piece), piece))
 // The chisel has none.
 pub live piece = @choices.get(@tool)
 
+// A pointer that's down. The cave doesn't change until it's lifted, so a press that's interrupted
+// can just be forgotten.
+data Press { pointer: Int, start: Cell, has_moved: Bool = false }
+
+var press: Press? = none
+var pointed_at: Cell? = none
+
+// The cavern may have shrunk since the player last pointed.
+pub live cursor = if @pointed_at is some(cell) and session.layout.cavern.has(cell) {
+  some(cell)
+} else {
+  none
+}
+
+// The cell of the piece that's being dragged.
+pub live lifted = match @press {
+  some(held) if held.has_moved and session.layout.pieces.has(held.start) => some(held.start)
+  else => none
+}
+
+// The piece that would land at the cursor, and the layout as it would then be.
+pub live ghost = ghost_piece()
+pub live preview = preview_layout()
+
+fn ghost_piece() -> Piece? {
+  if session.layout.pieces.has(try @cursor) { return none }
+  if @lifted is some(from) { session.layout.at(from) } else { @piece }
+}
+
+fn preview_layout() -> Layout {
+  var imagined = copy session.layout
+  if (@cursor, @ghost) is (some(cell), some(landing)) {
+    if @lifted is some(from) { imagined.remove(from) }
+    imagined.set(cell, landing) catch _ { panic("the cursor is inside the cavern") }
+  }
+
+  imagined
+}
+
 pub fn pick_up(chosen: Tool) { @tool = chosen }
 
 pub fn choose(chosen: Piece) { @choices[tool_for(chosen)] = chosen }
@@ -20,4 +59,42 @@ pub fn choose(chosen: Piece) { @choices[tool_for(chosen)] = chosen }
 pub fn tap(cell: Cell) {
   session.change((edit cave) => tools.tap(edit cave, cell, @piece))
   audio.audition(cell)
+}
+
+pub fn chisel(cell: Cell) { session.change((edit cave) => tools.chisel(edit cave, cell)) }
+
+fn move(from: Cell, to: Cell) { session.change((edit cave) => cave.layout.move(from, to)) }
+
+// A second finger is ignored for as long as the first is down.
+fn is_other(pointer: Int) -> Bool { @press is some(held) and held.pointer != pointer }
+
+pub fn press_on(cell: Cell, pointer: Int) {
+  if is_other(pointer) { return }
+  @press = Press { pointer, start: cell }
+  @pointed_at = cell
+}
+
+pub fn point_at(cell: Cell?, pointer: Int) {
+  if is_other(pointer) { return }
+  @pointed_at = cell
+  if edit @press is some(held) and cell != held.start { held.has_moved = true }
+}
+
+pub fn release(pointer: Int) {
+  if is_other(pointer) { return }
+  held = @press.take() else return
+  cell = @cursor else return
+  if not held.has_moved {
+    tap(cell)
+  } else if session.layout.pieces.has(held.start) {
+    move(held.start, cell)
+  } else if @ghost is not none {
+    // A finger can slide to the right cell before it lets go.
+    tap(cell)
+  }
+}
+
+pub fn cancel() {
+  @press = none
+  @pointed_at = none
 }
