@@ -1,4 +1,5 @@
 import widgets/toasts
+import ./controls/guide { Guide }
 import ./controls/listening { Listening, SoundInvitation }
 import ./controls/shaping { CavernSize, History, LeakRate, Minerals }
 import ./controls/tally { Tally }
@@ -18,6 +19,7 @@ view Page() {
     <div class="stage">
       <Scene/>
       <SoundInvitation/>
+      <Guide/>
     </div>
     <section class="panel building" aria-label="Build">
       <Toolbox/>

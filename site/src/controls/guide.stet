@@ -1,0 +1,27 @@
+// The two lines under the cave.
+import ../rules/grotto { Cave }
+import ../rules/tools { Tool }
+import ../state/hand
+import ../state/session
+import ./words
+
+pub view Guide() {
+  <div class="guide">
+    <p class="suggestion" role="status">{words.suggestion(session.layout)}</p>
+    <p class="readout" role="status">{readout()}</p>
+  </div>
+}
+
+fn readout() -> Text {
+  cell = hand.cursor else return reminder(hand.tool, session.layout.pieces.is_empty())
+  here = words.describe(Cave { layout: session.layout, floor: session.floor }, cell)
+  if hand.ghost is none { return here }
+  if session.floor.catches(session.layout, cell) { return "{here} A piece here would snap it off." }
+  "If you set it here: {words.describe(Cave { layout: hand.preview }, cell)}"
+}
+
+table reminder(tool: Tool, is_cave_empty: Bool) -> Str {
+  :chisel | _     => "You’re holding the chisel."
+  _       | true  => "Tap in the cave to set a piece down."
+  _       | false => "Tap a piece to change it, or drag it to move it."
+}

@@ -1,0 +1,44 @@
+// The sentences under the cave, which say what's at the cursor and what to try next.
+import ../rules/cavern { Cell }
+import ../rules/grotto { Cave }
+import ../rules/hollows
+import ../rules/layout { Layout }
+import ../rules/routes
+import ../rules/tuning { note_name }
+
+// Suggests the first thing that this cave hasn't got. A piece counts only if water reaches it.
+pub fn suggestion(layout: Layout) -> Text {
+  wet = routes.hops(layout).filter_map(hop => layout.at(hop.to))
+  if not wet.any(piece => piece is :hollow(_)) {
+    "Set a hollow stone on the dotted line, and let the drips ring it."
+  } else if not wet.any(piece => piece is :ledge(_)) {
+    "Now choose the ledge, and set it in the water’s way to split the drips."
+  } else if not wet.any(piece => piece is :cup(_)) {
+    "Hang a cup above a hollow. It saves up its drops, and pours them in a run."
+  } else if hollows.bodies(layout).all(body => body.size == 1) {
+    "Set one hollow against another, and they’ll join into a deeper voice."
+  } else if layout.cavern == :nook {
+    "Make the cavern larger, for more room and a longer echo."
+  } else {
+    "Now let it run. The busiest drips grow stalagmites, and the rhythm shifts."
+  }
+}
+
+pub fn describe(cave: Cave, cell: Cell) -> Text {
+  Cave { layout, floor } = cave
+  match layout.at(cell) {
+    some(:hollow(_)) => describe_hollow(layout, cell)
+    some(:ledge(:both)) => "A ledge that sheds left and right by turns."
+    some(:ledge(slope)) => "A ledge that sheds to the {slope.name}."
+    some(:cup(mark)) => "A cup that tips on drop {mark}."
+    none if floor.catches(layout, cell) =>
+      "A stalagmite, {floor.height(layout, cell.column).with_noun("row", "rows")} tall."
+    none => "Open air."
+  }
+}
+
+fn describe_hollow(layout: Layout, cell: Cell) -> Text {
+  (own, combined) = (hollows.size_at(layout, cell), hollows.combined_size(layout, cell))
+  joined = if combined > own { ", joined into one of size {combined}," } else { "" }
+  "A hollow of size {own}{joined} rings {note_name(hollows.note_at(layout, cell))}."
+}

@@ -1,0 +1,21 @@
+import ../rules/helpers { at }
+import ../rules/sketch { sketch }
+
+test "the suggestions lead from an empty cave to a grown one" {
+  expect suggestion(sketch([each(".", "a..")])).starts_with("Set a hollow")
+  expect suggestion(sketch(["a"])).starts_with("Now choose the ledge")
+  expect suggestion(sketch(["a", "^", each(".", "3")])).starts_with("Hang a cup")
+  expect suggestion(sketch(["a", "^", "3.."])).starts_with("Set one hollow against")
+  expect suggestion(sketch(["aa.", "^", "3.."])).starts_with("Make the cavern larger")
+  expect suggestion(sketch(["aa.", "^", "3.."], cavern: :hall)).starts_with("Now let it run")
+}
+
+test "each thing in a cave is described" {
+  var cave = Cave { layout: sketch(["<^5"]) }
+  for _ in 0..100 { cave.floor.deposit(cave.layout, 0) }
+  expect describe(cave, at(-1, 0)) == "A ledge that sheds to the left."
+  expect describe(cave, at(0, 0)) == "A ledge that sheds left and right by turns."
+  expect describe(cave, at(1, 0)) == "A cup that tips on drop 5."
+  expect describe(cave, at(0, 5)) == "A stalagmite, 2 rows tall."
+  expect describe(cave, at(0, 4)) == "Open air."
+}
