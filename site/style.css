@@ -49,3 +49,4 @@ h1 { font-size: 2rem; font-weight: 400; font-style: italic; line-height: 1.05; c
 .caption { margin: 0 0 0.35rem; color: var(--faint); font-size: 0.8rem; font-weight: normal }
 .choices { display: flex; gap: 0.25rem }
 .choices > button { flex: 1; min-width: 0; padding-inline: 0 }
+.elsewhere { display: grid; gap: 0.25rem; margin-top: auto }

@@ -1,18 +1,22 @@
 import widgets/toasts
 import ./controls/guide { Guide }
+import ./controls/help { Help }
+import ./controls/keys
 import ./controls/listening { Listening, SoundInvitation }
 import ./controls/shaping { CavernSize, History, LeakRate, Minerals }
 import ./controls/tally { Tally }
 import ./controls/toolbox { Toolbox }
 import ./scene/scene { Scene }
 import ./sound/speaker { Speaker, WebAudio }
-import ./state/audio
 import ./state/session
 
 with Speaker = WebAudio {}
 
 view Page() {
-  <main class="grotto dark mineral-{session.layout.mineral.name}" on.click={audio.wake()}>
+  <main
+    class="grotto dark mineral-{session.layout.mineral.name}"
+    on.keydown={keys.press_anywhere(event)}
+  >
     <header>
       <h1>"The Dripping Grotto"</h1>
     </header>
@@ -24,6 +28,9 @@ view Page() {
     <section class="panel building" aria-label="Build">
       <Toolbox/>
       <History/>
+      <div class="elsewhere">
+        <Help/>
+      </div>
     </section>
     <section class="panel listening" aria-label="Listen">
       <Listening/>

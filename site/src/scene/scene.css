@@ -17,3 +17,5 @@
 
 .aiming { cursor: pointer }
 .carrying { cursor: grabbing }
+#cave:focus-visible { outline: 1px solid var(--faint); outline-offset: -4px; border-radius: 1.5rem }
+#cave:focus:not(:focus-visible) { outline: none }

@@ -1,4 +1,5 @@
 // The picture of the cave, which the player builds in.
+import ../controls/keys
 import ../rules/cavern { Cell }
 import ../state/hand
 import ../state/session
@@ -20,10 +21,12 @@ pub view Scene() {
     <svg
       id="cave"
       viewBox={frame_of(@cavern).view_box()}
-      role="img"
-      aria-label="The cave"
+      role="application"
+      aria-label="The cave. The arrow keys aim, Enter sets a piece down, and Delete removes it."
+      tabindex="0"
       class.aiming={hand.cursor is not none}
       class.carrying={hand.lifted is not none}
+      on.keydown={keys.press_in_cave(event)}
       on.pointerdown={press(event)}
       on.pointermove={hand.point_at(cell_at(event), event.id)}
       on.pointerup={hand.release(event.id)}

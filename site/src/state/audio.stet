@@ -15,7 +15,10 @@ pub var volume: Volume = 70
 // The ear hears a squared volume as an even slope.
 live level = (F64(@volume) / 100.0).powi(2)
 
-pub fn set_volume(chosen: Volume) { @volume = chosen }
+pub fn set_volume(chosen: Volume) {
+  @volume = chosen
+  wake()
+}
 
 pub fn wake() {
   if @status == :unavailable { return }

@@ -15,7 +15,7 @@ pub live piece = @choices.get(@tool)
 
 // A pointer that's down. The cave doesn't change until it's lifted, so a press that's interrupted
 // can just be forgotten.
-data Press { pointer: Int, start: Cell, has_moved: Bool = false }
+data Press { pointer: Int, start: Cell, is_on_piece: Bool, has_moved: Bool = false }
 
 var press: Press? = none
 var pointed_at: Cell? = none
@@ -29,7 +29,7 @@ pub live cursor = if @pointed_at is some(cell) and session.layout.cavern.has(cel
 
 // The cell of the piece that's being dragged.
 pub live lifted = match @press {
-  some(held) if held.has_moved and session.layout.pieces.has(held.start) => some(held.start)
+  some(held) if held.has_moved and held.is_on_piece => some(held.start)
   else => none
 }
 
@@ -65,12 +65,31 @@ pub fn chisel(cell: Cell) { session.change((edit cave) => tools.chisel(edit cave
 
 fn move(from: Cell, to: Cell) { session.change((edit cave) => cave.layout.move(from, to)) }
 
+// The keyboard's cursor starts under the leak.
+pub fn show_cursor() {
+  if @cursor is none { @pointed_at = Cell { column: 0, row: 3 } }
+}
+
+// Moves the cursor, and if it `carries`, the piece that's under it.
+pub fn step(across: Int, down: Int, carries: Bool = false) {
+  from = @cursor else return
+  to = Cell { column: from.column + across, row: from.row + down }
+  if not session.layout.cavern.has(to) { return }
+  if carries and session.layout.pieces.has(from) {
+    move(from, to)
+    was_blocked = session.layout.pieces.has(from)
+    if was_blocked { return }
+  }
+
+  @pointed_at = to
+}
+
 // A second finger is ignored for as long as the first is down.
 fn is_other(pointer: Int) -> Bool { @press is some(held) and held.pointer != pointer }
 
 pub fn press_on(cell: Cell, pointer: Int) {
   if is_other(pointer) { return }
-  @press = Press { pointer, start: cell }
+  @press = Press { pointer, start: cell, is_on_piece: session.layout.pieces.has(cell) }
   @pointed_at = cell
 }
 
@@ -86,7 +105,7 @@ pub fn release(pointer: Int) {
   cell = @cursor else return
   if not held.has_moved {
     tap(cell)
-  } else if session.layout.pieces.has(held.start) {
+  } else if held.is_on_piece {
     move(held.start, cell)
   } else if @ghost is not none {
     // A finger can slide to the right cell before it lets go.

@@ -19,7 +19,10 @@ pub var phase = 0.0
 var last_tick_at = Clock.monotonic()
 var strike_count = 0
 
-pub fn toggle_pause() { @is_paused = not @is_paused }
+pub fn toggle_pause() {
+  @is_paused = not @is_paused
+  if not @is_paused { audio.wake() }
+}
 
 // This runs on a timer and not on frames, so that the cave plays on while its tab is hidden.
 task keep_time {

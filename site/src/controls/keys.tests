@@ -1,0 +1,61 @@
+import test_tabs { BrowserTab, css, open_tab }
+import ../helpers { FakeSpeaker, notes, point, tap }
+import ../sound/speaker { Speaker }
+
+with test_tabs, Speaker = FakeSpeaker {}
+
+fn press_all(tab: BrowserTab, keys: Str) {
+  for key in keys.words() { tab.press_in(css("#cave"), key) }
+}
+
+test "a cave can be built with the keyboard alone" {
+  tab = open_tab("/")
+  press_all(tab, "down enter right right enter")
+  expect notes(tab) == ["D5", "D5"]
+  press_all(tab, "shift+left")
+  expect notes(tab) == ["E4"]
+  press_all(tab, "delete 3 space")
+  expect notes(tab) == ["D5"] and tab.texts(css(".readout")) == ["A cup that tips on drop 3."]
+  press_all(tab, "ctrl+z ctrl+z")
+  expect notes(tab) == ["E4"]
+}
+
+test "a carried piece stops at the wall, and the cursor stays with one that's blocked" {
+  tab = open_tab("/")
+  press_all(
+    tab,
+    "down enter shift+left shift+left shift+left shift+left shift+up shift+down shift+down",
+  )
+  expect tab.attribute(css(".note"), "transform") == "translate(-300 450)"
+  press_all(tab, "right 3 enter shift+left")
+  expect tab.texts(css(".readout")) == ["A cup that tips on drop 3."]
+}
+
+test "Escape cancels a drag" {
+  tab = open_tab("/")
+  tap(tab, 0, 1)
+  tab.pointer_down()
+  point(tab, 2, 2)
+  tab.press("escape")
+  point(tab, 2, 3)
+  tab.pointer_up()
+  expect tab.attribute(css(".note"), "transform") == "translate(0 150)"
+}
+
+test "a piece that's undone in the middle of its drag doesn't come back" {
+  tab = open_tab("/")
+  tap(tab, 0, 1)
+  tab.pointer_down()
+  point(tab, 2, 2)
+  tab.press("ctrl+z")
+  tab.pointer_up()
+  expect notes(tab) == []
+}
+
+test "the help opens and closes" {
+  tab = open_tab("/")
+  tab.click("How it works")
+  expect tab.is_visible("Pause or play")
+  tab.press("escape")
+  expect not tab.is_visible("Pause or play")
+}
