@@ -16,6 +16,11 @@ pub fn tap(tab: BrowserTab, column: Int, row: Int) {
   tab.pointer_up()
 }
 
+// Presses each of these keys in the cave. The first only shows the cursor, in row 3 under the leak.
+pub fn press_all(tab: BrowserTab, keys: Str) {
+  for key in keys.words() { tab.press_in(css("#cave"), key) }
+}
+
 // The note that's written on each body of hollows.
 pub fn notes(tab: BrowserTab) -> List<Text> { tab.texts(css("#cave .note")) }
 

@@ -1,12 +1,8 @@
-import test_tabs { BrowserTab, css, open_tab }
-import ../helpers { FakeSpeaker, notes, point, tap }
+import test_tabs { css, open_tab }
+import ../helpers { FakeSpeaker, notes, point, press_all, tap }
 import ../sound/speaker { Speaker }
 
 with test_tabs, Speaker = FakeSpeaker {}
-
-fn press_all(tab: BrowserTab, keys: Str) {
-  for key in keys.words() { tab.press_in(css("#cave"), key) }
-}
 
 test "a cave can be built with the keyboard alone" {
   tab = open_tab("/")

@@ -19,7 +19,8 @@ pub view Listening() {
   </label>
 }
 
-// Any click wakes the sound. This is for someone who has come to listen, and not to build.
+// Setting a piece down wakes the sound. This is for someone who has come to listen, and not to
+// build.
 pub view SoundInvitation() {
   if audio.status == :waiting {
     <button class="invitation" on.click={audio.wake()}>

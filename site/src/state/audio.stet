@@ -1,4 +1,5 @@
 // What the player hears, and how loudly.
+import storage
 import widgets/toasts
 import ../rules/cavern { Cell }
 import ../rules/water { Impact, Strike }
@@ -10,13 +11,16 @@ pub type Status = waiting | playing | unavailable
 pub type Volume = Int where 0 <= it <= 100
 
 pub var status = Status.waiting
-pub var volume: Volume = 70
+
+live saved_volume = storage.slot<Volume>("volume", 70, shows_notice: false)
+pub var volume: Volume = @saved_volume.value
 
 // The ear hears a squared volume as an even slope.
 live level = (F64(@volume) / 100.0).powi(2)
 
 pub fn set_volume(chosen: Volume) {
   @volume = chosen
+  @saved_volume.set(chosen)
   wake()
 }
 

@@ -1,0 +1,53 @@
+import json
+import test_tabs { css, open_blank_tab, open_tab, role, wait }
+import ../helpers { FakeSpeaker, notes, press_all }
+import ../sound/speaker { Speaker }
+
+with test_tabs, Speaker = FakeSpeaker {}
+
+test "the cave, its stalagmites and the volume outlast a reload" {
+  set_time_limit(120s)
+  tab = open_tab("/")
+  tab.set_frame_rate(1)
+  press_all(tab, "down enter right enter")
+  tab.click("Jade")
+  tab.type("Volume", "35")
+  wait(26s)
+  tab.reload()
+  expect notes(tab) == ["F♯4"] and tab.value("Volume") == "35"
+  press_all(tab, "4 down down down down")
+  expect tab.texts(css(".readout")) == ["A stalagmite, 1 row tall."]
+}
+
+test "two running tabs build one cave, and neither undoes the other's work" {
+  (first, second) = (open_tab("/"), open_tab("/"))
+  first.set_frame_rate(1)
+  second.set_frame_rate(1)
+  press_all(first, "down enter")
+  press_all(second, "down right enter")
+  wait(6s)
+  expect notes(first) == ["E4"] and first.is_disabled("Undo")
+  second.reload()
+  expect notes(second) == ["E4"]
+}
+
+fn saved_with(column: Int, size: Int) -> Text {
+  piece = json.fill(`[{"column": ?, "row": 0}, {"hollow": ?}]`, column, size)
+  `{"cavern": "nook", "leak": "steady", "mineral": "moonstone", "pieces": [` + piece + "]}"
+}
+
+test "a saved cave is read only if it keeps the rules" {
+  (text, count) =
+    each((saved_with(3, 6), 1), (saved_with(4, 6), 0), (saved_with(3, 7), 0), ("?", 0))
+  tab = open_blank_tab()
+  tab.store(:local, "layout", text)
+  tab.visit("/")
+  expect notes(tab).size == count
+}
+
+test "building goes on when storage is full, with a warning" {
+  tab = open_tab("/")
+  tab.set_storage_full(true)
+  press_all(tab, "down enter right enter")
+  expect notes(tab) == ["E4"] and tab.is_visible(role(:alert))
+}
