@@ -42,8 +42,8 @@ h1 { font-size: 2rem; font-weight: 400; font-style: italic; line-height: 1.05; c
 .building { grid-area: building }
 .listening { grid-area: listening }
 
-.panel button { color: inherit; background: oklch(0.8 0.05 var(--hue) / 0.06); border: 1px solid var(--edge); box-shadow: none }
-.panel button:hover:enabled { background: oklch(0.8 0.05 var(--hue) / 0.14) }
+:is(.panel, .whereabouts) button:not([role="menuitem"]) { color: inherit; background: oklch(0.8 0.05 var(--hue) / 0.06); border: 1px solid var(--edge); box-shadow: none }
+:is(.panel, .whereabouts) button:hover:enabled { background: oklch(0.8 0.05 var(--hue) / 0.14) }
 .panel button[aria-pressed="true"]:enabled { background: oklch(0.7 0.1 var(--hue) / 0.2); border-color: oklch(0.85 0.1 var(--hue) / 0.7) }
 
 .caption { margin: 0 0 0.35rem; color: var(--faint); font-size: 0.8rem; font-weight: normal }

@@ -1,3 +1,4 @@
+import widgets/dialog
 import widgets/toasts
 import ./controls/guide { Guide }
 import ./controls/help { Help }
@@ -6,6 +7,7 @@ import ./controls/listening { Listening, SoundInvitation }
 import ./controls/shaping { CavernSize, History, LeakRate, Minerals }
 import ./controls/tally { Tally }
 import ./controls/toolbox { Toolbox }
+import ./controls/visiting { ExampleMenu, Whereabouts }
 import ./scene/scene { Scene }
 import ./sound/speaker { Speaker, WebAudio }
 import ./state/session
@@ -19,6 +21,7 @@ view Page() {
   >
     <header>
       <h1>"The Dripping Grotto"</h1>
+      <Whereabouts/>
     </header>
     <div class="stage">
       <Scene/>
@@ -29,6 +32,7 @@ view Page() {
       <Toolbox/>
       <History/>
       <div class="elsewhere">
+        <ExampleMenu/>
         <Help/>
       </div>
     </section>
@@ -39,6 +43,7 @@ view Page() {
       <Minerals/>
       <Tally/>
     </section>
+    <dialog.ConfirmDialog/>
     <toasts.ToastList/>
   </main>
 }

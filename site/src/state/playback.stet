@@ -8,7 +8,7 @@ pub const tick_length = 100ms
 // A strike's ripples and glow have faded by then.
 const ticks_to_fade = 18
 
-pub data RecentStrike { key id: Int, strike: Strike, tick: Int }
+pub data RecentStrike { key id: Int, strike: Strike, age: Int = 0 }
 
 pub var is_paused = false
 pub var recent: List<RecentStrike> = []
@@ -52,10 +52,10 @@ task follow_frames {
 }
 
 fn remember(strikes: [Strike]) {
-  tick = session.current.ticks
-  @recent.retain(earlier => tick - earlier.tick < ticks_to_fade)
+  for edit earlier in @recent { earlier.age += 1 }
+  @recent.retain(earlier => earlier.age < ticks_to_fade)
   for strike in strikes {
     @strike_count += 1
-    @recent.push(RecentStrike { id: @strike_count, strike, tick })
+    @recent.push(RecentStrike { id: @strike_count, strike })
   }
 }

@@ -24,9 +24,15 @@ var history = undo.History<Cave>.new(max_steps: 200)
 pub live can_undo = @history.can_undo()
 pub live can_redo = @history.can_redo()
 
+// While the player is in another cave, their own waits here, and nothing is saved.
+data Visit { title: Text, home: Grotto, home_history: undo.History<Cave> }
+
+var visit: Visit? = none
+pub live visiting = @visit?.title
+
 pub fn tick() -> List<Strike> {
   strikes = @current.tick()
-  if @current.ticks % ticks_between_saves == 0 { @saved_floor.set(@floor) }
+  if @visit is none and @current.ticks % ticks_between_saves == 0 { @saved_floor.set(@floor) }
   strikes
 }
 
@@ -55,14 +61,44 @@ pub fn go_forward() {
 
 fn adopt(cave: Cave) {
   @current.rebuild(cave)
-  @saved_layout.set(@layout)
-  @saved_floor.set(@floor)
+  if @visit is none {
+    @saved_layout.set(@layout)
+    @saved_floor.set(@floor)
+  }
+}
+
+pub fn start_visit(title: Str, visited: Layout) {
+  go_home()
+  @visit = Visit { title, home: @current, home_history: @history }
+  @current = Grotto(Cave { layout: visited })
+  @history.clear()
+}
+
+pub fn go_home() {
+  ended = @visit.take() else return
+  @current = ended.home
+  @history = ended.home_history
+}
+
+pub fn keep_visited() {
+  visited = copy @current.cave
+  go_home()
+  change((edit cave) => cave = visited)
+}
+
+fn follow_other_tab() {
+  built = @saved_layout.value
+  if edit @visit is some(away) {
+    catch_up(edit away.home, edit away.home_history, built)
+  } else {
+    catch_up(edit @current, edit @history, built)
+  }
 }
 
 // The history goes, since Undo would erase the other tab's work.
-fn follow_other_tab() {
-  @current.rebuild(Cave { layout: @saved_layout.value, floor: @floor })
-  @history.clear()
+fn catch_up(edit home: Grotto, edit steps: undo.History<Cave>, built: Layout) {
+  home.rebuild(Cave { ..home.cave, layout: built })
+  steps.clear()
 }
 
 table reason_for(refusal: Refusal) -> Str {

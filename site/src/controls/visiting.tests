@@ -1,0 +1,60 @@
+import test_tabs { BrowserTab, open_tab, wait }
+import ../helpers { FakeSpeaker, notes, press_all }
+import ../sound/speaker { Speaker }
+
+with test_tabs, Speaker = FakeSpeaker {}
+
+const staircase: List<Text> = ["A5", "F♯5", "G5", "D5", "C5", "A4", "G4", "D4", "A3"]
+
+fn visiting_from_one_hollow() -> BrowserTab {
+  tab = open_tab("/")
+  tab.set_frame_rate(1)
+  press_all(tab, "down enter")
+  choose_example(tab, "The Jade Staircase")
+  expect notes(tab) == staircase and tab.is_disabled("Undo")
+  tab
+}
+
+fn choose_example(tab: BrowserTab, title: Str) {
+  tab.click("Visit a grown cave")
+  tab.click(title)
+}
+
+test "nothing done on a visit touches the player's own cave" {
+  tab = visiting_from_one_hollow()
+  saved = (tab.stored(:local, "layout"), tab.stored(:local, "floor"))
+  tab.click("Start over")
+  wait(6s)
+  choose_example(tab, "The Music Box")
+  expect (tab.stored(:local, "layout"), tab.stored(:local, "floor")) == saved
+  tab.click("Back to mine")
+  expect notes(tab) == ["D5"]
+  tab.click("Undo")
+  expect notes(tab) == []
+}
+
+test "a visited cave is kept only once that's confirmed" {
+  tab = visiting_from_one_hollow()
+  answer = each("Cancel", "Replace mine")
+  tab.click("Keep this cave")
+  tab.click(answer)
+  tab.reload()
+  expect notes(tab) == if answer == "Cancel" { ["D5"] } else { staircase }
+}
+
+test "keeping a cave can be undone" {
+  tab = visiting_from_one_hollow()
+  tab.click("Keep this cave")
+  tab.click("Replace mine")
+  expect not tab.is_visible("Back to mine")
+  tab.click("Undo")
+  expect notes(tab) == ["D5"]
+}
+
+test "what another tab builds during a visit is waiting at home" {
+  tab = visiting_from_one_hollow()
+  press_all(open_tab("/"), "down right enter")
+  expect notes(tab) == staircase
+  tab.click("Back to mine")
+  expect notes(tab) == ["E4"] and tab.is_disabled("Undo")
+}
