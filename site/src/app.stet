@@ -5,6 +5,7 @@ import ./controls/help { Help }
 import ./controls/keys
 import ./controls/listening { Listening, SoundInvitation }
 import ./controls/shaping { CavernSize, History, LeakRate, Minerals }
+import ./controls/sharing { ShareButton }
 import ./controls/tally { Tally }
 import ./controls/toolbox { Toolbox }
 import ./controls/visiting { ExampleMenu, Whereabouts }
@@ -33,6 +34,7 @@ view Page() {
       <History/>
       <div class="elsewhere">
         <ExampleMenu/>
+        <ShareButton/>
         <Help/>
       </div>
     </section>

@@ -1,0 +1,33 @@
+// Sends a cave to a friend as a link, and opens one that has been sent.
+import browser
+import icons { Icon }
+import router
+import widgets/toasts
+import ../rules/link
+import ../state/session
+
+pub view ShareButton() {
+  <button on.click={await copy_link()}><Icon name={icons.link}/>"Copy a link to this cave"</button>
+}
+
+fn copy_link() {
+  address = "{window.location.origin}{window.location.pathname}?cave={link.encode(session.layout)}"
+  if await Clipboard.write(address) {
+    toasts.show("The link is copied.")
+  } else {
+    toasts.show("This browser wouldn’t copy it. The link is {address}", duration: 0s)
+  }
+}
+
+task open_link {
+  word = router.query("cave") else return
+  if link.decode(word) is some(sent) {
+    session.start_visit("a friend’s cave", sent)
+    await until session.visiting is none
+  } else {
+    toasts.show("That link is damaged, so this is your own cave.")
+  }
+
+  // A reload should now show the player's own cave.
+  router.replace("/")
+}
