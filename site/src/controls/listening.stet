@@ -2,6 +2,7 @@
 import icons { Icon }
 import ../state/audio
 import ../state/playback
+import ../state/sleep_timer
 
 pub view Listening() {
   <button on.click={playback.toggle_pause()}>
@@ -17,6 +18,32 @@ pub view Listening() {
     <span class="caption">"Volume"</span>
     <input type="range" min="0" max="100" value={audio.volume} on.input={audio.set_volume(value)}/>
   </label>
+  <SleepTimer/>
+}
+
+view SleepTimer() {
+  <div role="group" aria-label="Sleep timer">
+    <p class="caption">
+      match sleep_timer.minutes_left {
+        some(left) if left > 0 => "Fades out in {left.with_noun("minute", "minutes")}"
+        else => "Sleep timer, in minutes"
+      }
+    </p>
+    <div class="choices">
+      <button aria-pressed={sleep_timer.minutes is none} on.click={sleep_timer.cancel()}>
+        "Off"
+      </button>
+      for minutes in sleep_timer.choices {
+        <button
+          aria-label="{minutes} minutes"
+          aria-pressed={sleep_timer.minutes == minutes}
+          on.click={sleep_timer.start(minutes)}
+        >
+          {minutes}
+        </button>
+      }
+    </div>
+  </div>
 }
 
 // Setting a piece down wakes the sound. This is for someone who has come to listen, and not to

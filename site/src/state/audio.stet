@@ -6,6 +6,7 @@ import ../rules/water { Impact, Strike }
 import ../sound/score { sound_of }
 import ../sound/speaker { Speaker }
 import ./session
+import ./sleep_timer
 
 pub type Status = waiting | playing | unavailable
 pub type Volume = Int where 0 <= it <= 100
@@ -16,7 +17,7 @@ live saved_volume = storage.slot<Volume>("volume", 70, shows_notice: false)
 pub var volume: Volume = @saved_volume.value
 
 // The ear hears a squared volume as an even slope.
-live level = (F64(@volume) / 100.0).powi(2)
+live level = (F64(@volume) / 100.0).powi(2) * sleep_timer.fade
 
 pub fn set_volume(chosen: Volume) {
   @volume = chosen

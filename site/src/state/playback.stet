@@ -19,6 +19,8 @@ pub var phase = 0.0
 var last_tick_at = Clock.monotonic()
 var strike_count = 0
 
+pub fn pause() { @is_paused = true }
+
 pub fn toggle_pause() {
   @is_paused = not @is_paused
   if not @is_paused { audio.wake() }
