@@ -20,6 +20,7 @@ body { background: #05070d }
   --faint: oklch(0.74 0.03 var(--hue));
   --edge: oklch(0.8 0.05 var(--hue) / 0.16);
   --ring: var(--glow);
+  --popover: oklch(0.22 0.03 var(--rock-hue));
 
   display: grid;
   grid-template: "title stage listening" auto "building stage listening" minmax(0, 1fr) / 17.5rem minmax(0, 1fr) 16rem;
@@ -48,5 +49,18 @@ h1 { font-size: 2rem; font-weight: 400; font-style: italic; line-height: 1.05; c
 
 .caption { margin: 0 0 0.35rem; color: var(--faint); font-size: 0.8rem; font-weight: normal }
 .choices { display: flex; gap: 0.25rem }
-.choices > button { flex: 1; min-width: 0; padding-inline: 0 }
+.choices > button { flex: auto; min-width: 0; padding-inline: 0 }
 .elsewhere { display: grid; gap: 0.25rem; margin-top: auto }
+
+/* On a narrow screen the cave comes first, with the tools right under it. */
+@media (width < 62rem) {
+  .grotto { grid-template: "title title" "stage stage" "building listening" 1fr / 1fr 1fr; height: auto; min-height: 100dvh }
+  .grotto > header { padding: 1rem 1rem 0.5rem }
+  h1 { font-size: 1.6rem }
+  .scene { height: min(100vw, max(58svh, 19rem)) }
+  .panel { gap: 0.9rem; padding: 0 1rem 1.5rem; overflow: visible }
+}
+
+@media (width < 38rem) {
+  .grotto { grid-template: "title" "stage" "building" "listening" 1fr / minmax(0, 1fr) }
+}

@@ -30,3 +30,13 @@ test "the water runs on in a hidden tab" {
   tab.show()
   expect helpers.tally(tab) == ["2", "0", "3", "5"]
 }
+
+test "the page fits a phone, a tablet and a laptop, with the cave and its tools in sight" {
+  (width, height) = each((360, 740), (820, 1100), (1280, 650))
+  tab = open_tab("/")
+  tab.resize(width, height)
+  expect not tab.overflows_horizontally(css("html"))
+  (cave, tools) = (tab.bounding_box(css("#cave")), tab.bounding_box(css(".tools")))
+  expect cave.height >= 300.0 and not cave.overlaps(tools)
+  expect tools.y + tools.height <= F64(height)
+}

@@ -3,3 +3,9 @@
 p { margin: 0 }
 .suggestion { font: italic 1.25rem / 1.3 var(--font-heading) }
 .readout { margin-top: 0.15rem; color: var(--faint); font-size: 0.9rem }
+
+@media (width < 76rem) {
+  .guide { height: 6.2rem; padding-inline: 1rem }
+  .suggestion { font-size: 1.1rem }
+  .readout { font-size: 0.8rem; line-height: 1.3 }
+}

@@ -6,7 +6,7 @@ input { accent-color: var(--glow); --primary: var(--glow) }
   grid-area: 1 / 1;
   place-self: end center;
   z-index: 1;
-  margin-bottom: 3%;
+  margin-bottom: 1.5%;
   border: 0;
   border-radius: 2rem;
   color: oklch(0.2 0.04 var(--rock-hue));

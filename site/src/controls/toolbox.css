@@ -6,3 +6,9 @@
 
 /* The chisel has no choices, and what's below shouldn't jump when it's picked up. */
 .forms { min-height: 3.8rem }
+
+@media (width < 62rem), (height < 47rem) {
+  .tools { grid-template-columns: repeat(4, minmax(0, 1fr)); gap: 0.25rem }
+  .tool { flex-direction: column; gap: 0; padding: 0.2rem 0 0.4rem; font-size: 0.85rem }
+  .tool small { display: none }
+}

@@ -21,6 +21,9 @@ pub view ExampleMenu() {
 fn visit(example: Example) {
   session.start_visit(example.title, examples.layout_of(example))
   audio.wake()
+
+  // On a phone, the menu is a long way below the cave.
+  Window.scroll_into_view("cave")
 }
 
 pub view Whereabouts() {

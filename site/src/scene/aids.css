@@ -1,4 +1,4 @@
-.routes { fill: none; stroke: var(--glow); stroke-opacity: 0.3; stroke-width: 2.5; stroke-dasharray: 0 12.5; stroke-linecap: round }
+.routes { fill: none; stroke: var(--glow); stroke-opacity: 0.36; stroke-width: 3; stroke-dasharray: 0 12.5; stroke-linecap: round }
 
 .marks { stroke: var(--ink); stroke-width: 6; stroke-linecap: round; opacity: 0; transition: opacity 0.4s }
 .marks.shown { opacity: 0.18 }

@@ -48,6 +48,6 @@ view Body(cells: [Cell]) {
         for index, stone in @stones key index { <Glow stone={stone}/> }
       </g>
     }
-    <text class="note" transform="translate({center_of(cells[0]).pair()})" y="6">{@note}</text>
+    <text class="note" transform="translate({center_of(cells[0]).pair()})" y="7">{@note}</text>
   </Geode>
 }

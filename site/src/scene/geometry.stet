@@ -28,7 +28,7 @@ pub data Frame { half_width: F64, top: F64, height: F64 }
 
 pub fn frame_of(cavern: Cavern) -> Frame {
   Frame {
-    half_width: (F64(cavern.reach) + 1.3) * cell_size,
+    half_width: (F64(cavern.reach) + 1.5) * cell_size,
     top: -190.0,
     height: F64(cavern.rows) * cell_size + 370.0,
   }

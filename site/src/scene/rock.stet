@@ -7,7 +7,7 @@ const corners = 52
 
 // A rough ring, `depth` units into the rock from the cavern's wall.
 pub fn stratum(cavern: Cavern, depth: Int) -> List<Point> {
-  half_width = frame_of(cavern).half_width + 50.0 + F64(depth) * 1.2
+  half_width = frame_of(cavern).half_width + 20.0 + F64(depth) * 1.2
   middle = water_line(cavern) / 2.0
   half_height = middle + 165.0 + F64(depth) * 0.7
   List.filled_by(corners, index => {
