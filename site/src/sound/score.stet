@@ -17,11 +17,11 @@ pub fn sound_of(strike: Strike, layout: Layout) -> Sound {
   floor_step = 1 + (2 * cell.column).floor_mod(5)
   (timbre, note, loudness) = match strike.impact {
     :ring => (Timbre.bell, hollows.note_at(layout, cell), 0.5)
-    :ledge => (Timbre.tick, mineral.note(floor_step) + 12, 0.1)
-    :fill(level) => (Timbre.gulp, mineral.note(10 - level), 0.17)
-    :tip(_) => (Timbre.knock, mineral.note(11), 0.36)
-    :pool => (Timbre.plink, mineral.note(floor_step + 2) + 12, 0.14)
-    :stalagmite(height) => (Timbre.chime, mineral.note(floor_step + 1 + height) + 12, 0.15)
+    :ledge => (Timbre.tick, mineral.note(floor_step) + 12, 0.13)
+    :fill(level) => (Timbre.gulp, mineral.note(10 - level), 0.22)
+    :tip(_) => (Timbre.knock, mineral.note(11), 0.42)
+    :pool => (Timbre.plink, mineral.note(floor_step + 2) + 12, 0.28)
+    :stalagmite(height) => (Timbre.chime, mineral.note(floor_step + 1 + height) + 12, 0.26)
   }
 
   Sound { timbre, note, loudness, pan: 0.8 * F64(cell.column) / F64(layout.cavern.reach) }
