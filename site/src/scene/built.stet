@@ -4,7 +4,7 @@ import ../rules/hollows
 import ../rules/tuning { note_name }
 import ../state/playback
 import ../state/session
-import ./geode { Geode, Glow, Stone }
+import ./geode { Geode, Ring, Stone }
 import ./geometry { center_of }
 import ./pieces { Cup, Ledge }
 
@@ -37,17 +37,10 @@ view Body(cells: [Cell]) {
   })
 
   live note = note_name(hollows.note_at(session.layout, cells[0]))
-  live last_ring = playback.recent.last_where(
-    recent => recent.strike.impact == :ring and cells.has(recent.strike.cell)
-  )?.id
+  live ring = playback.recent
+    .last_where(recent => recent.strike.impact == :ring and cells.has(recent.strike.cell))
+    .map(recent => Ring { id: recent.id, center: center_of(recent.strike.cell) })
 
-  <Geode stones={@stones}>
-    // A new key starts the glow's animation again.
-    if @last_ring is some(id) {
-      <g key={id}>
-        for index, stone in @stones key index { <Glow stone={stone}/> }
-      </g>
-    }
-    <text class="note" transform="translate({center_of(cells[0]).pair()})" y="7">{@note}</text>
-  </Geode>
+  <Geode stones={@stones} ring={@ring}/>
+  <text class="note" transform="translate({center_of(cells[0]).pair()})" y="7">{@note}</text>
 }

@@ -5,25 +5,33 @@ import ./geometry { Point, cell_size, mix, polygon, scatter }
 
 pub data Stone { center: Point, size: Int }
 
-// Each layer is drawn for all the stones before the next, so that they melt into one another.
-pub view Geode(stones: [Stone], children: view()) {
-  lumps = stones + necks_between(stones)
+// The latest drop to ring a body, and the center of the stone that it struck.
+pub data Ring { id: Int, center: Point }
+
+// Each layer is one path for all the stones, so that they melt into one another.
+pub view Geode(stones: [Stone], ring: Ring? = none) {
+  live lumps = stones + necks_between(stones)
+  live cavity = outlines(@lumps, 15.5)
+  live crust = outlines(@lumps, 0.0)
 
   <g class="geode" style.--depth={min(stones.sum(stone => stone.size), deepest_size)}>
-    <path class="shell" d={outlines(lumps, 0.0)}/>
-    <path class="band" d={outlines(lumps, 7.0)}/>
-    <path class="crystal" d={outlines(lumps, 11.5)}/>
-    <path class="cavity" d={outlines(lumps, 15.5)}/>
-    children()
+    <path class="crust" d={@crust}/>
+    <Bands lumps={@lumps}/>
+    <path class="cavity" d={@cavity}/>
+    if ring is some(latest) {
+      // A new key starts the animations again.
+      <g key={latest.id}>
+        <path class="halo" d={@crust}/>
+        <path class="flash" d={@cavity}/>
+        <g transform="translate({latest.center.pair()})"><circle class="wave" r="44"/></g>
+      </g>
+    }
   </g>
 }
 
-// The light that a stone gives off as it rings.
-pub view Glow(stone: Stone) {
-  <g transform="translate({stone.center.pair()})">
-    for extra in [-12, 6, 18] { <circle class="flash" r={radius_of(stone) + F64(extra)}/> }
-    <circle class="wave" r={radius_of(stone)}/>
-  </g>
+view Bands(lumps: [Stone]) {
+  <path class="band" d={outlines(lumps, 7.0)}/>
+  <path class="crystal" d={outlines(lumps, 11.5)}/>
 }
 
 fn radius_of(stone: Stone) -> F64 { 31.0 + 2.6 * F64(stone.size) }
