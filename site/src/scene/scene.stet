@@ -32,6 +32,7 @@ pub view Scene() {
       on.pointerup={hand.release(event.id)}
       on.pointerleave={hand.point_at(none, event.id)}
       on.pointercancel={hand.cancel()}
+      on.blur={hand.cancel()}
       on.contextmenu={event.prevent_default()}
     >
       <CellMarks cavern={@cavern}/>
@@ -49,8 +50,13 @@ pub view Scene() {
 
 fn press(event: PointerEvent) {
   cell = cell_at(event) else return
-  if event.button == main_button { hand.press_on(cell, event.id) }
-  if event.button == right_button { hand.chisel(cell) }
+
+  // On a Mac, a click with Control held is a right click.
+  if event.button == right_button or event.ctrl {
+    hand.chisel(cell)
+  } else if event.button == main_button {
+    hand.press_on(cell, event.id)
+  }
 }
 
 fn cell_at(event: PointerEvent) -> Cell? {

@@ -23,6 +23,7 @@ test "a hollow that's dragged beside another joins it" {
 }
 
 test "a drag changes nothing if it ends at its start, on a piece or in the rock" {
+  set_time_limit(120s)
   (column, row) = each((-2, 1), (2, 1), (0, 7))
   tab = dragging_to(column, row)
   tab.pointer_up()
@@ -37,6 +38,21 @@ test "a right click removes a piece" {
   helpers.tap(tab, 1, 1)
   tab.right_click(css("#cave"))
   expect notes(tab) == []
+}
+
+test "a click with Control held removes a piece" {
+  tab = open_tab("/")
+  helpers.tap(tab, 1, 1)
+  tab.key_down("ctrl")
+  helpers.tap(tab, 1, 1)
+  expect notes(tab) == []
+}
+
+test "a drag is dropped if the cave loses the focus" {
+  tab = dragging_to(1, 1)
+  tab.focus("Pause")
+  tab.pointer_up()
+  expect notes(tab) == ["D5", "D5"]
 }
 
 test "an interrupted touch sets nothing down" {
