@@ -40,3 +40,10 @@ test "the page fits a phone, a tablet and a laptop, with the cave and its tools 
   expect cave.height >= 300.0 and not cave.overlaps(tools)
   expect tools.y + tools.height <= F64(height)
 }
+
+test "the page survives being used at random" {
+  set_time_limit(3m)
+  tab = open_tab("/")
+  tab.set_frame_rate(2)
+  tab.run_random_steps(40)
+}

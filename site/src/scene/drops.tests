@@ -1,0 +1,38 @@
+import test_tabs { BrowserTab, css, open_tab, wait }
+import ../rules/link
+import ../rules/sketch { sketch }
+
+with test_tabs
+
+fn showing(lines: [Str]) -> BrowserTab { open_tab("/?cave={link.encode(sketch(lines))}") }
+
+// Where the only drop is drawn. Its transform is "translate(X Y)".
+fn drop_place(tab: BrowserTab) -> (F64, F64) {
+  transform = tab.attribute(css(".drop"), "transform") else panic("the drop has no transform")
+  numbers = transform.replace("translate(", "").replace(")", "")
+  [x, y] = numbers.words().list().filter_map(number => number.to_float())
+    else panic("the drop's transform has another form")
+  (x, y)
+}
+
+test "a drop glides between ticks, and leaves a ledge on the side that it leaned to" {
+  tab = showing(["^"])
+  expect tab.count(css("#cave .leans-right")) == 0
+
+  // It's in row 1 at 0.5 s, and now a quarter of the way to row 2, less up to a frame.
+  wait(550ms)
+  (x, y) = drop_place(tab)
+  expect x == -100.0 and 135.0 < y <= 145.0
+  expect tab.count(css("#cave .leans-right")) == 1
+}
+
+test "only the hollow that's struck lights up, and only the pool ripples" {
+  tab = showing(["a.a.."])
+  wait(250ms)
+  expect tab.count(css(".flash")) == 0
+  wait(100ms)
+  expect tab.count(css(".flash")) == 1 and tab.count(css(".ripple")) == 0
+  expect tab.count(css(`[transform="translate(0 50)"] > .wave`)) == 1
+  wait(1400ms)
+  expect tab.count(css(`[transform="translate(0 720)"] > .ripple`)) == 2
+}
