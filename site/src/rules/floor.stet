@@ -69,6 +69,9 @@ pub fn Floor.catches(self, layout: Layout, cell: Cell) -> Bool {
   claim if layout.pieces.has(cell) { not result }
   claim if cell.row >= layout.cavern.rows { result }
 
+  // Nor is one caught in midair, above the tallest stalagmite.
+  claim if result { cell.row >= layout.cavern.rows - 4 }
+
   cell.row >= layout.cavern.rows - @height(layout, cell.column)
 }
 

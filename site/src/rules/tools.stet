@@ -1,6 +1,7 @@
 // What the player's tools do to a cave.
 import ./cavern { Cell }
 import ./grotto { Cave }
+import ./hollows { adding_never_raises, note_at }
 import ./layout { Piece }
 
 pub table Tool | title: Str | purpose: Str {
@@ -36,8 +37,22 @@ fn next_form(piece: Piece) -> Piece {
 // A tap with a piece in hand sets it down, or changes the form of the piece that's already there.
 // With none in hand, it's the chisel's.
 pub fn tap(edit cave: Cave, cell: Cell, in_hand: Piece?) {
+  // Setting a piece down never raises a note, anywhere in the cave.
+  spec before = old cave.layout
+  spec is_adding = in_hand is not none and before.at(cell) is none
+  claim every other, _ in before.pieces {
+    if is_adding { note_at(cave.layout, other) <= note_at(before, other) }
+  }
+
   match (in_hand, cave.layout.at(cell)) {
-    (some(piece), none) => cave.layout.set(cell, piece)
+    (some(piece), none) => {
+      cave.layout.set(cell, piece)
+      prove every other, _ in before.pieces {
+        note_at(cave.layout, other) <= note_at(before, other)
+      } by {
+        adding_never_raises(before, cave.layout, other)
+      }
+    }
     (some(_), some(there)) => cave.layout.set(cell, next_form(there))
     (none, _) => chisel(edit cave, cell)
   }

@@ -59,11 +59,14 @@ fn Water.fall(edit self, from: Cell, source: Source) {
 pub fn Water.advance(edit self, layout: Layout, edit floor: Floor) -> List<Strike> {
   proved require @fits(layout)
   claim @fits(layout) and @total() == old @total()
+  claim every strike in result { pours_its_mark(strike, layout) }
 
   var strikes = List<Strike>()
   drops = replace(edit @falling, [])
   for index, drop in drops {
     invariant @fits(layout) and @total() + drops.size - index == old @total()
+
+    invariant every strike in strikes { pours_its_mark(strike, layout) }
 
     if drop.ticks_left > 1 {
       @falling.push(Drop { ..drop, ticks_left: drop.ticks_left - 1 })
@@ -73,6 +76,11 @@ pub fn Water.advance(edit self, layout: Layout, edit floor: Floor) -> List<Strik
   }
 
   strikes
+}
+
+spec fn pours_its_mark(strike: Strike, layout: Layout) -> Bool {
+  :tip(poured) = strike.impact else return true
+  layout.at(strike.cell) is some(:cup(mark)) and poured == mark
 }
 
 // Takes in a drop that has reached its cell. This returns none if it passes in silence.
