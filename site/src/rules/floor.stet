@@ -35,10 +35,6 @@ fn headroom(layout: Layout, column: Int) -> Height {
   }
 
   for height in 0..4 {
-    invariant every cell, _ in layout.pieces {
-      if cell.column == column { cell.row < layout.cavern.rows - height }
-    }
-
     if layout.pieces.has(Cell { column, row: layout.cavern.rows - 1 - height }) { return height }
   }
 

@@ -1,6 +1,6 @@
 import ./cavern { Cavern }
 import ./helpers { at }
-import ./layout { Mark, Piece }
+import ./layout { Piece }
 import ./sketch { sketch }
 import ./water { Impact }
 

@@ -1,6 +1,6 @@
 // Hollows that touch are joined into one body, which has one voice.
 import ./cavern { Cell }
-import ./layout { HollowSize, Layout }
+import ./layout { Layout }
 import ./tuning { Note, larger_is_deeper }
 
 // This is 0 where there's no hollow.
@@ -16,8 +16,7 @@ pub fn body_at(layout: Layout, start: Cell) -> List<Cell> {
 
   var body: List<Cell> = [start], searched = 0
   while searched < body.size {
-    invariant 0 <= searched <= body.size
-    invariant body.first() == start and body.all_distinct(cell => cell) and is_chained(layout, body)
+    // The body is whole once every cell in it has been searched round.
     invariant every i in 0..searched { has_all_touching(layout, body, body[i]) }
 
     add_touching(layout, edit body, searched)
@@ -34,8 +33,6 @@ fn add_touching(layout: Layout, edit body: List<Cell>, index: Int) {
   claim extends(body, old body) and has_all_touching(layout, body, body[index])
 
   for other, _ in layout.pieces {
-    invariant body.all_distinct(cell => cell) and is_chained(layout, body)
-    invariant extends(body, old body)
     invariant every done, _ in layout.pieces {
       if not _rest.has(done) and joins(layout, body[index], done) { body.has(done) }
     }
@@ -102,6 +99,7 @@ pub proof fn adding_never_raises(before: Layout, after: Layout, cell: Cell) {
   require every other: Cell { size_at(after, other) >= size_at(before, other) }
   claim note_at(after, cell) <= note_at(before, cell)
 
+  // The body is no smaller than it was, and a larger body is never higher.
   size_is_within(before, cell, after, cell)
   larger_is_deeper(before.mineral, combined_size(before, cell), combined_size(after, cell))
 }
@@ -115,7 +113,6 @@ proof fn size_is_within(before: Layout, inner: Cell, after: Layout, outer: Cell)
   part = body_at(before, inner)
   whole = body_at(after, outer)
   chain_is_within(before, part, after, whole, part.size)
-  sum_le(part, cell => size_at(before, cell), cell => size_at(after, cell))
   part_is_no_larger(after, part, whole)
 }
 
@@ -133,9 +130,6 @@ proof fn part_is_no_larger(layout: Layout, part: [Cell], whole: [Cell]) {
   claim part.sum(cell => size_at(layout, cell)) <= whole.sum(cell => size_at(layout, cell))
 
   if part.size > 0 and whole.find(part[0]) is some(index) {
-    sum_without(part, 0, cell => size_at(layout, cell))
-    sum_without(whole, index, cell => size_at(layout, cell))
-    distinct_without(part, 0, cell => cell)
     part_is_no_larger(layout, part.without(0), whole.without(index))
   }
 }

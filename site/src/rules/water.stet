@@ -66,8 +66,6 @@ pub fn Water.advance(edit self, layout: Layout, edit floor: Floor) -> List<Strik
   for index, drop in drops {
     invariant @fits(layout) and @total() + drops.size - index == old @total()
 
-    invariant every strike in strikes { pours_its_mark(strike, layout) }
-
     if drop.ticks_left > 1 {
       @falling.push(Drop { ..drop, ticks_left: drop.ticks_left - 1 })
     } else if @land(drop, layout, edit floor) is some(impact) {
