@@ -1,7 +1,12 @@
-import test_tabs { BrowserTab, css }
+import test_tabs { BrowserTab, css, open_tab }
 import ./rules/cavern { Cavern }
+import ./rules/link
+import ./rules/sketch { sketch }
 import ./sound/score { Sound }
 import ./sound/speaker { Speaker }
+
+// Opens the page on a visit to this sketch.
+pub fn showing(lines: [Str]) -> BrowserTab { open_tab("/?cave={link.encode(sketch(lines))}") }
 
 // Falling, held, drained and the total.
 pub fn tally(tab: BrowserTab) -> List<Text> { tab.texts(css(".tally dd")) }

@@ -14,6 +14,8 @@ test "a cave can be built with the keyboard alone" {
   expect notes(tab) == ["D5"] and tab.texts(css(".readout")) == ["A cup that tips on drop 3."]
   press_all(tab, "ctrl+z ctrl+z")
   expect notes(tab) == ["E4"]
+  press_all(tab, "ctrl+shift+z p")
+  expect notes(tab) == ["D5"] and tab.is_visible("Play")
 }
 
 test "a carried piece stops at the wall, and the cursor stays with one that's blocked" {

@@ -1,10 +1,7 @@
-import test_tabs { BrowserTab, css, open_tab, wait }
-import ../rules/link
-import ../rules/sketch { sketch }
+import test_tabs { BrowserTab, css, wait }
+import ../helpers { showing }
 
 with test_tabs
-
-fn showing(lines: [Str]) -> BrowserTab { open_tab("/?cave={link.encode(sketch(lines))}") }
 
 // Where the only drop is drawn. Its transform is "translate(X Y)".
 fn drop_place(tab: BrowserTab) -> (F64, F64) {

@@ -1,5 +1,5 @@
 import test_tabs { css, open_tab, wait }
-import ../helpers { tap }
+import ../helpers { showing, tap }
 
 with test_tabs
 
@@ -20,4 +20,11 @@ test "the thirtieth drop raises a stalagmite into the bottom row, and the chisel
   tab.click("Chisel")
   tap(tab, 0, 6)
   expect tab.count(css(".stalagmite")) == 0
+}
+
+test "a stalagmite begins under its own drip" {
+  tab = showing([">"])
+  wait(2s)
+  expect tab.count(css(".stalagmite")) == 1
+  expect tab.count(css(`[transform^="translate(100 "] > .stalagmite`)) == 1
 }
