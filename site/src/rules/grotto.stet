@@ -1,7 +1,7 @@
 // A cave with its water running.
 import ./floor { Floor }
 import ./layout { Layout }
-import ./water { Strike, Water }
+import ./water { Strike, Water, cups_keep_their_water, drops_fall_on, only_the_rock_drains }
 
 // The part of a grotto that's made of stone, which is what Undo brings back.
 pub data Cave { layout: Layout = Layout(), floor: Floor = Floor() }
@@ -16,6 +16,8 @@ pub type Grotto {
   claim @leaked == @water.total()
   // No cup is ever left holding as many drops as its mark.
   claim @water.fits(@cave.layout)
+  // No drop falls through a wall or the floor.
+  claim @water.is_in(@cave.layout.cavern)
 
 pub fn Grotto.new(take cave: Cave) -> Grotto {
   cave.floor.fit(cave.layout)
@@ -35,7 +37,20 @@ pub fn Grotto.tick(edit self) -> List<Strike> {
 
 // Changes the cave while its water goes on running.
 pub fn Grotto.rebuild(edit self, take cave: Cave) {
-  claim @leaked == old @leaked
+  spec built = old cave.layout
+  claim @leaked == old @leaked and @ticks == old @ticks and identical(@cave.layout, built)
+  claim cups_keep_their_water(old @water, @water, built)
+  claim drops_fall_on(old @water, @water, built.cavern)
+  claim only_the_rock_drains(old @water, @water, built.cavern)
+
+  // So building never costs a drop unless the cavern shrinks, or upsets a cup that it didn't touch.
+  claim if Int(built.cavern) >= Int(old @cave.layout.cavern) {
+    @water.drained == old @water.drained
+  }
+
+  claim every cell, piece in old @cave.layout.pieces {
+    if built.at(cell) == piece { @water.level(cell) == (old @water).level(cell) }
+  }
 
   cave.floor.fit(cave.layout)
   @water.settle(cave.layout)

@@ -100,6 +100,28 @@ test "a drop drains if the cavern closes over it" {
   expect tally(grotto) == (2, 0, 1)
 }
 
+test "a change elsewhere leaves the water alone, by either wall and just above the pool" {
+  lines = ["...^...", "..<.>..", ".<...>.", "3......"]
+  var grotto = running(lines)
+  for _ in 0..80 {
+    _ = grotto.tick()
+    var changed = copy grotto
+    changed.rebuild(Cave { layout: sketch(lines + ["a"]) })
+    expect changed.water == grotto.water
+  }
+}
+
+test "a cup's water drains if the cavern closes over it, and spills if it's just inside" {
+  (row, expected) = each((6, (2, 0, 0)), (7, (1, 0, 1)))
+  var hall = Layout(cavern: :hall, leak: :seep)
+  hall.set(at(0, row), :cup(8))
+  var grotto = Grotto(Cave { layout: hall })
+  _ = run_to(edit grotto, 20)
+  expect tally(grotto) == (1, 1, 0)
+  grotto.rebuild(Cave {})
+  expect tally(grotto) == expected
+}
+
 // These stay near the leak, where they'll get wet.
 type Column = Int where -1 <= it <= 1
 type Row = Int where 0 <= it <= 4

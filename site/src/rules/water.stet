@@ -42,11 +42,16 @@ pub spec fn Water.total(self) -> Int { @falling.size + @levels.values().sum() + 
 
 // Water is held only in cups, and each holds fewer drops than its mark.
 pub spec fn Water.fits(self, layout: Layout) -> Bool {
-  every cell, level in @levels { can_hold(layout, cell, level) }
+  every cell, level in @levels { layout.at(cell) is some(:cup(mark)) and level < mark }
 }
 
-fn can_hold(layout: Layout, cell: Cell, level: Int) -> Bool {
-  layout.at(cell) is some(:cup(mark)) and level < mark
+// A drop is in the open if it's on its way to a cell of the cavern, or to the pool just below them.
+pub spec fn Drop.is_in(self, cavern: Cavern) -> Bool {
+  -cavern.reach <= @to.column <= cavern.reach and @to.row <= cavern.rows
+}
+
+pub spec fn Water.is_in(self, cavern: Cavern) -> Bool {
+  every drop in @falling { drop.is_in(cavern) }
 }
 
 pub fn Water.drip(edit self) { @fall(Cell { column: 0, row: -1 }, :leak) }
@@ -59,6 +64,7 @@ fn Water.fall(edit self, from: Cell, source: Source) {
 pub fn Water.advance(edit self, layout: Layout, edit floor: Floor) -> List<Strike> {
   proved require @fits(layout)
   claim @fits(layout) and @total() == old @total()
+  claim if (old self).is_in(layout.cavern) { @is_in(layout.cavern) }
   claim every strike in result { pours_its_mark(strike, layout) }
 
   var strikes = List<Strike>()
@@ -85,6 +91,7 @@ spec fn pours_its_mark(strike: Strike, layout: Layout) -> Bool {
 fn Water.land(edit self, drop: Drop, layout: Layout, edit floor: Floor) -> Impact? {
   proved require @fits(layout)
   claim @fits(layout) and @total() == old @total() + 1
+  claim if (old self).is_in(layout.cavern) and drop.is_in(layout.cavern) { @is_in(layout.cavern) }
 
   // A cup tips on exactly the drop that brings it to its mark, and then pours all that it held.
   spec count = (old self).level(drop.to) + 1
@@ -169,11 +176,24 @@ fn Water.drain(edit self, column: Int, layout: Layout, edit floor: Floor) -> Imp
 // holds. A drop drains away if the cavern has closed over it.
 pub fn Water.settle(edit self, layout: Layout) {
   claim @fits(layout) and @total() == old @total()
+  claim @is_in(layout.cavern)
+  claim cups_keep_their_water(old self, self, layout)
+  claim drops_fall_on(old self, self, layout.cavern)
+  claim only_the_rock_drains(old self, self, layout.cavern)
 
-  levels = copy @levels
-  for cell, _ in levels {
+  spec before = old self
+  cups = @levels.keys()
+  for index, cell in cups {
     invariant @total() == old @total()
-    invariant every cup, level in @levels { _rest.has(cup) or can_hold(layout, cup, level) }
+    invariant every cup: Cell {
+      has_spilled = cups[..index].has(cup) and not can_hold(layout, cup, before.level(cup))
+      if has_spilled { not @levels.has(cup) } else { @levels.get(cup) == before.levels.get(cup) }
+    }
+
+    invariant before.falling.size <= @falling.size
+      and @falling[..before.falling.size] == before.falling
+    invariant @buried_drops(layout.cavern)
+      == before.buried_drops(layout.cavern) + before.buried_in(cups[..index], layout.cavern)
 
     if not can_hold(layout, cell, @level(cell)) {
       @falling.append(stream_from(cell, @level(cell)))
@@ -181,9 +201,54 @@ pub fn Water.settle(edit self, layout: Layout) {
     }
   }
 
+  spec spilled = @falling[before.falling.size..]
+  prove @falling == before.falling + spilled
+  proof filter_join(before.falling, spilled, drop => drop.is_in(layout.cavern))
+  spec buried = @buried_drops(layout.cavern)
+  prove @falling.count(drop => drop.is_in(layout.cavern)) + buried == @falling.size
   count = @falling.size
   @falling.retain(
     drop => drop.to.column.abs() <= layout.cavern.reach and drop.to.row <= layout.cavern.rows
   )
+  prove count - @falling.size == buried
   @drained += count - @falling.size
+}
+
+fn can_hold(layout: Layout, cell: Cell, level: Int) -> Bool {
+  layout.at(cell) is some(:cup(mark)) and level < mark
+}
+
+// A cup that can still hold its water keeps every drop of it, and no other cell holds any.
+pub spec fn cups_keep_their_water(before: Water, after: Water, layout: Layout) -> Bool {
+  every cell: Cell {
+    if layout.at(cell) is some(:cup(mark)) and before.level(cell) < mark {
+      after.level(cell) == before.level(cell)
+    } else {
+      after.level(cell) == 0
+    }
+  }
+}
+
+// The drops that are still in the open are just as they were, ahead of any that have been spilled.
+pub spec fn drops_fall_on(before: Water, after: Water, cavern: Cavern) -> Bool {
+  kept = before.falling.filter(drop => drop.is_in(cavern))
+  kept.size <= after.falling.size and after.falling[..kept.size] == kept
+}
+
+// What's drained is just the water that's now in the rock, whether it was falling or in a cup.
+pub spec fn only_the_rock_drains(before: Water, after: Water, cavern: Cavern) -> Bool {
+  buried = before.buried_drops(cavern) + before.buried_in(before.levels.keys(), cavern)
+  after.drained == before.drained + buried
+}
+
+spec fn Water.buried_drops(self, cavern: Cavern) -> Int {
+  @falling.count(drop => not drop.is_in(cavern))
+}
+
+spec fn Water.buried_in(self, cups: [Cell], cavern: Cavern) -> Int {
+  cups.sum(cup => if -cavern.reach <= cup.column <= cavern.reach and cup.row < cavern.rows {
+    0
+  } else {
+    @level(cup)
+  })
 }
