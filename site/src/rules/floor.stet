@@ -48,7 +48,20 @@ fn most_lime(layout: Layout, column: Int) -> Lime {
 }
 
 pub fn Floor.height(self, layout: Layout, column: Int) -> Height {
+  // It reaches each row that it has the lime for, unless there's a piece in that row or below it.
+  claim (result >= 1) == (@lime_in(column) >= 30 and is_clear(layout, column, 1))
+  claim (result >= 2) == (@lime_in(column) >= 100 and is_clear(layout, column, 2))
+  claim (result >= 3) == (@lime_in(column) >= 300 and is_clear(layout, column, 3))
+  claim (result >= 4) == (@lime_in(column) >= 800 and is_clear(layout, column, 4))
+
   min(height_for(@lime_in(column)), headroom(layout, column))
+}
+
+// Whether this many rows at the foot of a column have no piece in them.
+spec fn is_clear(layout: Layout, column: Int, rows: Int) -> Bool {
+  every cell, _ in layout.pieces {
+    cell.column != column or cell.row < layout.cavern.rows - rows
+  }
 }
 
 // How far a column is on its way to the next height, from 0 to 1.
@@ -77,13 +90,30 @@ pub fn Floor.deposit(edit self, layout: Layout, column: Int) {
     other == column or @lime_in(other) == (old self).lime_in(other)
   }
 
+  // Each drop counts where there's room to grow, and none ever wears a stalagmite down.
+  claim if is_clear(layout, column, 4) {
+    @lime_in(column) == min((old self).lime_in(column) + 1, 800)
+  }
+
+  claim @has_grown_from(old self, layout)
+
   @lime[column] = min(@lime_in(column) + 1, most_lime(layout, column))
+}
+
+pub spec fn Floor.has_grown_from(self, earlier: Floor, layout: Layout) -> Bool {
+  every column: Int { @height(layout, column) >= earlier.height(layout, column) }
 }
 
 pub fn Floor.chip(edit self, column: Int) { _ = @lime.swap_remove(column) }
 
 // Snaps off each stalagmite below any piece that has been set in it.
 pub fn Floor.fit(edit self, layout: Layout) {
+  // It leaves all that fits under the piece, and the other columns lose no lime at all.
+  claim every column: Int { @height(layout, column) == (old self).height(layout, column) }
+  claim every column: Int {
+    if is_clear(layout, column, 4) { @lime_in(column) == (old self).lime_in(column) }
+  }
+
   for column in @lime.keys() {
     @lime[column] = min(@lime_in(column), most_lime(layout, column))
   }
