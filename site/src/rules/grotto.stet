@@ -1,5 +1,6 @@
 // A cave with its water running.
 import ./floor { Floor }
+import ./landing
 import ./layout { Layout }
 import ./water { Strike, Water, cups_keep_their_water, drops_fall_on, only_the_rock_drains }
 
@@ -25,6 +26,25 @@ pub fn Grotto.new(take cave: Cave) -> Grotto {
 }
 
 pub fn Grotto.tick(edit self) -> List<Strike> {
+  spec drops = old @water.falling
+  spec built = old @cave.layout
+  claim landing.every_drop_moves_on(drops, @water, built, @cave.floor)
+  claim landing.cups_count_each_drop(drops, old @water, @water, built, result)
+  claim landing.only_the_floor_drains(
+    drops,
+    @water.drained - old @water.drained,
+    built,
+    old @cave.floor,
+    @cave.floor,
+  )
+  claim landing.every_landing_strikes(drops, @water.drained - old @water.drained, built, result)
+  claim every strike in result { landing.suits_its_cell(strike.impact, strike.cell, built) }
+
+  // Time passes, the leak drips on its beat, and the water never takes away any stone.
+  claim @ticks == old @ticks + 1
+  claim @leaked == old @leaked + (if old @ticks % built.leak.ticks_apart == 0 { 1 } else { 0 })
+  claim identical(@cave.layout, built) and @cave.floor.has_grown_from(old @cave.floor, built)
+
   strikes = @water.advance(@cave.layout, edit @cave.floor)
   if @ticks % @cave.layout.leak.ticks_apart == 0 {
     @water.drip()

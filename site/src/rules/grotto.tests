@@ -65,6 +65,16 @@ test "a cup that's poured into keeps what's left over" {
   expect grotto.water.level(at(0, 1)) == 1
 }
 
+test "a cup counts two drops that land together, and tips between them" {
+  // The upper cup goes just before its fourth drop arrives, which then falls beside the second of
+  // the three that it spills.
+  var grotto = running(["8", "."])
+  _ = run_to(edit grotto, 25)
+  grotto.rebuild(Cave { layout: sketch([".", "2"]) })
+  expect run_to(edit grotto, 29)
+    == [(27, 0, :fill(1)), (28, 0, :tip(2)), (28, 0, :fill(1)), (29, 0, :tip(2))]
+}
+
 test "a cup spills if it's removed, replaced or marked down to what it holds" {
   var grotto = running(["4"])
   _ = run_to(edit grotto, 18)

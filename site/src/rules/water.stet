@@ -1,6 +1,7 @@
 // Where each drop is, and what happens when it lands on something.
 import ./cavern { Cavern, Cell }
 import ./floor { Floor, Height }
+import ./landing
 import ./layout { Layout, Mark, Slope }
 
 // Everything happens on a tick, which is what keeps the drips in time with each other.
@@ -65,12 +66,39 @@ pub fn Water.advance(edit self, layout: Layout, edit floor: Floor) -> List<Strik
   proved require @fits(layout)
   claim @fits(layout) and @total() == old @total()
   claim if (old self).is_in(layout.cavern) { @is_in(layout.cavern) }
-  claim every strike in result { pours_its_mark(strike, layout) }
+  claim landing.every_drop_moves_on(old @falling, self, layout, floor)
+  claim landing.cups_count_each_drop(old @falling, old self, self, layout, result)
+  claim landing.only_the_floor_drains(
+    old @falling,
+    @drained - old @drained,
+    layout,
+    old floor,
+    floor,
+  )
+  claim landing.every_landing_strikes(old @falling, @drained - old @drained, layout, result)
+  claim every strike in result { landing.suits_its_cell(strike.impact, strike.cell, layout) }
+  claim floor.has_grown_from(old floor, layout)
 
   var strikes = List<Strike>()
   drops = replace(edit @falling, [])
   for index, drop in drops {
     invariant @fits(layout) and @total() + drops.size - index == old @total()
+    invariant floor.has_grown_from(old floor, layout)
+    invariant landing.every_drop_moves_on(drops[..index], self, layout, floor)
+    invariant landing.cups_count_each_drop(drops[..index], old self, self, layout, strikes)
+    invariant landing.only_the_floor_drains(
+      drops[..index],
+      @drained - old @drained,
+      layout,
+      old floor,
+      floor,
+    )
+    invariant landing.every_landing_strikes(
+      drops[..index],
+      @drained - old @drained,
+      layout,
+      strikes,
+    )
 
     if drop.ticks_left > 1 {
       @falling.push(Drop { ..drop, ticks_left: drop.ticks_left - 1 })
@@ -80,11 +108,6 @@ pub fn Water.advance(edit self, layout: Layout, edit floor: Floor) -> List<Strik
   }
 
   strikes
-}
-
-spec fn pours_its_mark(strike: Strike, layout: Layout) -> Bool {
-  :tip(poured) = strike.impact else return true
-  layout.at(strike.cell) is some(:cup(mark)) and poured == mark
 }
 
 // Takes in a drop that has reached its cell. This returns none if it passes in silence.
@@ -107,6 +130,8 @@ fn Water.land(edit self, drop: Drop, layout: Layout, edit floor: Floor) -> Impac
 
   // No drop is counted as drained until it reaches the pool or a stalagmite.
   claim @drained == old @drained + (if (old floor).catches(layout, drop.to) { 1 } else { 0 })
+  claim floor.has_grown_from(old floor, layout)
+  claim if result is some(impact) { landing.suits_its_cell(impact, drop.to, layout) }
 
   cell = drop.to
   match layout.at(cell) {
