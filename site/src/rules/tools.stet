@@ -1,7 +1,7 @@
 // What the player's tools do to a cave.
 import ./cavern { Cell }
 import ./grotto { Cave }
-import ./hollows { adding_never_raises, note_at }
+import ./hollows { adding_never_raises, note_at, size_at }
 import ./layout { Piece }
 
 pub table Tool | title: Str | purpose: Str {
@@ -29,6 +29,8 @@ pub table tool_for(piece: Piece) -> Tool {
 
 // The next size, slope or mark. After the last, it's the first again.
 fn next_form(piece: Piece) -> Piece {
+  claim if piece is :hollow(size) { result is :hollow(next) and next == size % 6 + 1 }
+
   forms = tool_for(piece).pieces()
   index = forms.find(piece) else panic("every piece belongs to its tool")
   forms[(index + 1) % forms.size]
@@ -37,28 +39,40 @@ fn next_form(piece: Piece) -> Piece {
 // A tap with a piece in hand sets it down, or changes the form of the piece that's already there.
 // With none in hand, it's the chisel's.
 pub fn tap(edit cave: Cave, cell: Cell, in_hand: Piece?) {
-  // Setting a piece down never raises a note, anywhere in the cave.
   spec before = old cave.layout
-  spec is_adding = in_hand is not none and before.at(cell) is none
+  claim succeeds == (in_hand is none or before.cavern.has(cell))
+  claim every other: Cell { other == cell or cave.layout.at(other) == before.at(other) }
+  claim if succeeds and before.at(cell) is none { cave.layout.at(cell) == in_hand }
+  claim if in_hand is not none and 1 <= size_at(before, cell) < 6 {
+    size_at(cave.layout, cell) == size_at(before, cell) + 1
+  }
+
+  // Only two taps take stone away: the chisel's, and one that turns the largest stone back into the
+  // smallest. No other raises a note, anywhere in the cave.
+  spec takes_stone = in_hand is none or size_at(before, cell) == 6
   claim every other, _ in before.pieces {
-    if is_adding { note_at(cave.layout, other) <= note_at(before, other) }
+    if not takes_stone { note_at(cave.layout, other) <= note_at(before, other) }
   }
 
   match (in_hand, cave.layout.at(cell)) {
-    (some(piece), none) => {
-      cave.layout.set(cell, piece)
-      prove every other, _ in before.pieces {
-        note_at(cave.layout, other) <= note_at(before, other)
-      } by {
-        adding_never_raises(before, cave.layout, other)
-      }
-    }
+    (some(piece), none) => cave.layout.set(cell, piece)
     (some(_), some(there)) => cave.layout.set(cell, next_form(there))
     (none, _) => chisel(edit cave, cell)
+  }
+
+  prove every other, _ in before.pieces {
+    if not takes_stone { note_at(cave.layout, other) <= note_at(before, other) }
+  } by {
+    adding_never_raises(before, cave.layout, other)
   }
 }
 
 pub fn chisel(edit cave: Cave, cell: Cell) {
+  claim cave.layout.at(cell) is none
+  claim every other: Cell {
+    other == cell or cave.layout.at(other) == (old cave.layout).at(other)
+  }
+
   if cave.floor.catches(cave.layout, cell) {
     cave.floor.chip(cell.column)
   } else {

@@ -1,11 +1,24 @@
 import ./helpers { at }
 import ./sketch { sketch }
+import ./tuning { note_name }
 
 test "a tap changes the piece that's there, whatever is in hand" {
   (before, after) = each((".", "3"), ("a", "b"), ("f", "a"), ("^", ">"), (">", "<"), ("8", "2"))
   var cave = Cave { layout: sketch([before]) }
   tap(edit cave, at(0, 0), :cup(3))
   expect cave.layout == sketch([after])
+}
+
+fn notes(cave: Cave, cells: [Cell]) -> List<Text> {
+  cells.map(cell => note_name(note_at(cave.layout, cell)))
+}
+
+test "each tap on a stone deepens its whole body, until the stone starts again from size 1" {
+  var cave = Cave { layout: sketch(["ad."]) }
+  for note in ["A4", "G4", "G5"] {
+    tap(edit cave, at(0, 0), :hollow(1))
+    expect notes(cave, [at(-1, 0), at(0, 0)]) == [note, note]
+  }
 }
 
 test "every piece has another form" (piece: Piece) {
