@@ -9,11 +9,16 @@ import ./controls/sharing { ShareButton }
 import ./controls/tally { Tally }
 import ./controls/toolbox { Toolbox }
 import ./controls/visiting { ExampleMenu, Whereabouts }
+import ./rules/layout { Layout }
+import ./rules/tools
 import ./scene/scene { Scene }
 import ./sound/speaker { Speaker, WebAudio }
 import ./state/session
 
 with Speaker = WebAudio {}
+
+// Whatever moves a piece does it by `drag`, so what's proved there of the notes covers the page.
+claim never uses Layout.move except [tools.drag]
 
 view Page() {
   <main

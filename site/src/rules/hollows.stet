@@ -92,11 +92,11 @@ pub proof fn joined_hollows_share_a_voice(layout: Layout, one: Cell, other: Cell
   size_is_within(layout, other, layout, one)
 }
 
-// If no hollow has shrunk or gone, then no note has risen. That covers setting a new stone down,
-// bridging two bodies with one, and making a stone larger.
+// If none of a body's stones has shrunk or gone, then its note hasn't risen. That covers setting or
+// dragging a stone against it, bridging it to another body, and making a stone larger.
 pub proof fn adding_never_raises(before: Layout, after: Layout, cell: Cell) {
   require after.mineral == before.mineral
-  require every other: Cell { size_at(after, other) >= size_at(before, other) }
+  require every other in body_at(before, cell) { size_at(after, other) >= size_at(before, other) }
   claim note_at(after, cell) <= note_at(before, cell)
 
   // The body is no smaller than it was, and a larger body is never higher.
@@ -104,9 +104,35 @@ pub proof fn adding_never_raises(before: Layout, after: Layout, cell: Cell) {
   larger_is_deeper(before.mineral, combined_size(before, cell), combined_size(after, cell))
 }
 
+// Whether a stone that has moved is still joined to all the stones that it was before.
+pub spec fn stays_joined(before: Layout, from: Cell, after: Layout, to: Cell) -> Bool {
+  joined = body_at(after, to)
+  every cell in body_at(before, from) { cell == from or joined.has(cell) }
+}
+
+pub proof fn moving_never_raises(before: Layout, from: Cell, after: Layout, to: Cell) {
+  require after.mineral == before.mineral and stays_joined(before, from, after, to)
+  require size_at(after, to) == size_at(before, from) and (to == from or size_at(before, to) == 0)
+  require every cell: Cell {
+    cell == from or size_at(after, cell) >= size_at(before, cell)
+  }
+
+  claim note_at(after, to) <= note_at(before, from)
+
+  // The stone is the first of each body, and the rest of the old one is within the rest of the new.
+  part = body_at(before, from)
+  whole = body_at(after, to)
+  prove every cell in part.without(0) { size_at(before, cell) > 0 and cell != from }
+  part_is_no_larger(after, part.without(0), whole.without(0))
+  prove part.without(0).sum(cell => size_at(before, cell))
+    <= part.without(0).sum(cell => size_at(after, cell))
+  prove combined_size(before, from) <= combined_size(after, to)
+  larger_is_deeper(before.mineral, combined_size(before, from), combined_size(after, to))
+}
+
 // A body that has one cell of an earlier body has all of them, and so is at least as large.
 proof fn size_is_within(before: Layout, inner: Cell, after: Layout, outer: Cell) {
-  require every cell: Cell { size_at(after, cell) >= size_at(before, cell) }
+  require every cell in body_at(before, inner) { size_at(after, cell) >= size_at(before, cell) }
   require body_at(after, outer).has(inner)
   claim combined_size(before, inner) <= combined_size(after, outer)
 
@@ -118,7 +144,7 @@ proof fn size_is_within(before: Layout, inner: Cell, after: Layout, outer: Cell)
 
 proof fn chain_is_within(before: Layout, part: [Cell], after: Layout, whole: [Cell], count: Int) {
   require 1 <= count <= part.size and is_chained(before, part) and whole.has(part[0])
-  require every cell: Cell { size_at(after, cell) >= size_at(before, cell) }
+  require every cell in part { size_at(after, cell) >= size_at(before, cell) }
   require every cell in whole { has_all_touching(after, whole, cell) }
   claim every i in 0..count { whole.has(part[i]) }
 

@@ -61,6 +61,14 @@ pub fn Layout.move(edit self, from: Cell, to: Cell) {
   // A move never costs the player a piece.
   claim @pieces.size == old @pieces.size
   claim if fails { identical(self, old self) } else { @at(to) == (old self).at(from) }
+  claim if succeeds and to != from { @at(from) is none }
+  claim every other: Cell {
+    other == from or other == to or @at(other) == (old self).at(other)
+  }
+
+  // Any piece can go to any free cell of the cavern.
+  spec is_free = (old @cavern).has(to) and (to == from or not (old @pieces).has(to))
+  claim succeeds == ((old @pieces).has(from) and is_free)
 
   piece = @at(from) else fail Refusal.nothing_there
   if not @cavern.has(to) { fail Refusal.outside }

@@ -1,7 +1,9 @@
 // What the player's tools do to a cave.
 import ./cavern { Cell }
 import ./grotto { Cave }
-import ./hollows { adding_never_raises, note_at, size_at }
+import ./hollows {
+  adding_never_raises, body_at, moving_never_raises, note_at, size_at, stays_joined,
+}
 import ./layout { Piece }
 
 pub table Tool | title: Str | purpose: Str {
@@ -64,6 +66,38 @@ pub fn tap(edit cave: Cave, cell: Cell, in_hand: Piece?) {
     if not takes_stone { note_at(cave.layout, other) <= note_at(before, other) }
   } by {
     adding_never_raises(before, cave.layout, other)
+  }
+}
+
+// Carries a piece to another cell. To the body that a stone leaves, that's like the chisel.
+pub fn drag(edit cave: Cave, from: Cell, to: Cell) {
+  spec before = old cave.layout
+
+  // No other body's note rises, and that includes any that the stone is set against.
+  claim every other, _ in before.pieces {
+    if not body_at(before, other).has(from) {
+      note_at(cave.layout, other) <= note_at(before, other)
+    }
+  }
+
+  // Nor does the stone's own, unless it has been parted from a stone that it was joined to.
+  claim if succeeds and stays_joined(before, from, cave.layout, to) {
+    note_at(cave.layout, to) <= note_at(before, from)
+  }
+
+  cave.layout.move(from, to)
+  prove every other, _ in before.pieces {
+    if not body_at(before, other).has(from) {
+      note_at(cave.layout, other) <= note_at(before, other)
+    }
+  } by {
+    adding_never_raises(before, cave.layout, other)
+  }
+
+  prove if stays_joined(before, from, cave.layout, to) {
+    note_at(cave.layout, to) <= note_at(before, from)
+  } by {
+    moving_never_raises(before, from, cave.layout, to)
   }
 }
 

@@ -21,6 +21,19 @@ test "each tap on a stone deepens its whole body, until the stone starts again f
   }
 }
 
+test "a dragged stone deepens the hollow that it joins, and only the one that it leaves rises" {
+  var cave = Cave { layout: sketch(["fb..c"]) }
+  drag(edit cave, at(-1, 0), at(1, 0))
+  expect notes(cave, [at(-2, 0), at(1, 0), at(2, 0)]) == ["A4", "C5", "C5"]
+}
+
+test "a stone that's dragged round its own body keeps the note, unless it was the bridge" {
+  (from, note) = each((at(-1, 0), "A4"), (at(0, 0), "C5"))
+  var cave = Cave { layout: sketch(["abc"]) }
+  drag(edit cave, from, at(1, 1))
+  expect notes(cave, [at(1, 0), at(1, 1)]) == [note, note]
+}
+
 test "every piece has another form" (piece: Piece) {
   expect next_form(piece) != piece and tool_for(next_form(piece)) == tool_for(piece)
 }

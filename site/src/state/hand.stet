@@ -63,7 +63,9 @@ pub fn tap(cell: Cell) {
 
 pub fn chisel(cell: Cell) { session.change((edit cave) => tools.chisel(edit cave, cell)) }
 
-fn move(from: Cell, to: Cell) { session.change((edit cave) => cave.layout.move(from, to)) }
+fn move(from: Cell, to: Cell) {
+  session.change((edit cave) => tools.drag(edit cave, from, to))
+}
 
 // The keyboard's cursor starts under the leak.
 pub fn show_cursor() {
