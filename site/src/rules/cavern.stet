@@ -10,6 +10,11 @@ pub fn Cell.below(self) -> Cell { Cell { column: @column, row: @row + 1 } }
 
 // Cells touch if they share a side. A corner isn't enough.
 pub fn Cell.touches(self, other: Cell) -> Bool {
+  spec is_beside =
+    @row == other.row and (@column == other.column + 1 or @column == other.column - 1)
+  spec is_stacked = @column == other.column and (@row == other.row + 1 or @row == other.row - 1)
+  claim result == (is_beside or is_stacked)
+
   (@column - other.column).abs() + (@row - other.row).abs() == 1
 }
 
@@ -36,6 +41,10 @@ pub fn Cavern.columns(self) -> Int { 2 * @reach + 1 }
 fn Cavern.area(self) -> Int { @columns() * @rows }
 
 pub fn Cavern.has(self, cell: Cell) -> Bool {
+  // The rock is all that's beyond a wall, above the roof or below the floor.
+  spec is_in_wall = cell.column < -@reach or cell.column > @reach
+  claim result != (is_in_wall or cell.row < 0 or cell.row >= @rows)
+
   -@reach <= cell.column <= @reach and 0 <= cell.row < @rows
 }
 

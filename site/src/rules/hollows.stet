@@ -5,6 +5,8 @@ import ./tuning { Note, larger_is_deeper }
 
 // This is 0 where there's no hollow.
 pub fn size_at(layout: Layout, cell: Cell) -> Int {
+  claim if layout.pieces.get(cell) is some(:hollow(size)) { result == size } else { result == 0 }
+
   if layout.at(cell) is some(:hollow(size)) { size } else { 0 }
 }
 
@@ -42,6 +44,8 @@ fn add_touching(layout: Layout, edit body: List<Cell>, index: Int) {
 }
 
 fn joins(layout: Layout, cell: Cell, other: Cell) -> Bool {
+  claim result == (cell.touches(other) and layout.at(other) is some(:hollow(_)))
+
   cell.touches(other) and size_at(layout, other) > 0
 }
 
@@ -68,6 +72,8 @@ pub fn combined_size(layout: Layout, cell: Cell) -> Int {
 
 // The note that rings when a drop strikes the hollow at `cell`.
 pub fn note_at(layout: Layout, cell: Cell) -> Note {
+  claim result == layout.mineral.note(body_at(layout, cell).sum(stone => size_at(layout, stone)))
+
   layout.mineral.note(combined_size(layout, cell))
 }
 

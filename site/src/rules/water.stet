@@ -31,7 +31,12 @@ pub fn Water.new() -> Water {
 
 pub fn Water.level(self, cell: Cell) -> Int { @levels.get(cell) else 0 }
 
-pub fn Water.held(self) -> Int { @levels.values().sum() }
+pub fn Water.held(self) -> Int {
+  // The three figures that the page shows account for every drop.
+  claim @falling.size + result + @drained == @total()
+
+  @levels.values().sum()
+}
 
 pub fn Water.is_pouring(self, cup: Cell) -> Bool {
   @falling.any(drop => drop.source == :cup and drop.from == cup)

@@ -10,6 +10,8 @@ pub data Sound { timbre: Timbre, note: Note, loudness: F64, pan: F64 }
 
 pub fn sound_of(strike: Strike, layout: Layout) -> Sound {
   claim if strike.impact == :ring { result.note == hollows.note_at(layout, strike.cell) }
+  claim (result.timbre == :bell) == (strike.impact == :ring)
+  claim 0.1 <= result.loudness <= 0.5
 
   (cell, mineral) = (strike.cell, layout.mineral)
 
