@@ -28,9 +28,6 @@ var last_tick_at = 0.0
 // The volume of each bell's latest strike.
 var ringing = Map<Note, GainNode>()
 
-// At the first volume, this brings a busy cave's peaks to just under the limiter.
-const bus_gain = 2.2
-
 // Ticks are played this many seconds ahead, so that a late timer doesn't make the rhythm stumble.
 const lead = 0.06
 
@@ -99,13 +96,14 @@ fn recording(sound: Sound) -> AudioBuffer {
 
 fn new_rig() -> Rig {
   context = AudioContext()
+  bus = GainNode(context)
   master = GainNode(context, gain: 0)
 
   // This keeps a crowded cave from clipping.
   limiter =
     DynamicsCompressorNode(context, threshold: -9, knee: 6, ratio: 20, attack: 0.002, release: 0.25)
-  master.connect(limiter).connect(context.destination)
-  Rig { context, bus: GainNode(context, gain: bus_gain), master }
+  bus.connect(master).connect(limiter).connect(context.destination)
+  Rig { context, bus, master }
 }
 
 fn new_echo(context: AudioContext, cavern: Cavern) -> ConvolverNode {
