@@ -69,3 +69,111 @@ tests["a strike itself is heard, at once and louder than its echo"] = async () =
   expectWithin("the strike's peak", strike, 0.02, 0.2);
   expectWithin("the echo's share", echo / strike, 0.02, 0.5);
 };
+
+// An echo darkens as it fades, so a bright click dies away a little sooner than the page says.
+function expectEcho(sound, at, seconds) {
+  const heard = echoSeconds(clip(sound, at + 0.1, seconds + 0.5));
+  expectWithin(`the ${seconds} s echo`, heard, 0.8 * seconds, seconds);
+}
+
+tests["each cavern echoes for as long as it says, growing or shrinking"] = async () => {
+  const strikes = [];
+  const sound = await record(32, async (wait) => {
+    await takeLedgeInStillCave(wait);
+    for (const change of [null, ...Array(4).fill("Larger cavern"), "Start over"]) {
+      if (change) await click(change);
+      await press("Enter");
+      const shown = parseFloat(texts("[aria-label=Cavern] small")[0]);
+      strikes.push({ at: secondsPlayed, shown });
+      await wait(shown + 1);
+    }
+  });
+  expectEqual("shown", strikes.map(({ shown }) => shown), [1.6, 2.6, 4, 5.8, 8, 1.6]);
+  for (const { at, shown } of strikes) expectEcho(sound, at, shown);
+};
+
+tests["a cavern that was sized before the sound came on has its own echo"] = async () => {
+  let at;
+  const sound = await record(7, async (wait) => {
+    await click("Larger cavern");
+    await click("Larger cavern");
+    await takeLedgeInStillCave(wait);
+    await press("Enter");
+    at = secondsPlayed;
+  }, 44100);
+  expectEcho(sound, at, 4);
+};
+
+tests["a sound is louder in the ear on its own side"] = async () => {
+  const times = [];
+  const sound = await record(7, async (wait) => {
+    await takeLedgeInStillCave(wait);
+    for (const keys of ["ArrowLeft ArrowLeft", "ArrowRight ArrowRight", "ArrowRight ArrowRight"]) {
+      await press(`${keys} Enter`);
+      times.push(secondsPlayed);
+      await wait(2);
+    }
+  });
+  const [onLeft, inMiddle, onRight] = times.map((at) => {
+    const { left, right } = clip(sound, at, 0.02);
+    return Math.max(...left) / Math.max(...right);
+  });
+  expectWithin("left to right, on the left", onLeft, 2, 4);
+  expectWithin("left to right, in the middle", inMiddle, 0.99, 1.01);
+  expectWithin("left to right, on the right", onRight, 1 / 4, 1 / 2);
+};
+
+tests["half the volume is a quarter of the level, and none is silence"] = async () => {
+  const times = [];
+  const sound = await record(8, async (wait) => {
+    await takeLedgeInStillCave(wait);
+    for (const volume of [100, 50, 0]) {
+      await setVolume(volume);
+      await wait(1);
+      await press("Enter");
+      times.push(secondsPlayed);
+      await wait(1);
+    }
+  });
+  const [full, half, none] = times.map((at) => peak(clip(sound, at, 0.5)));
+  expectWithin("at half", half / full, 0.24, 0.26);
+  expectWithin("at none", none / full, 0, 0.0001);
+};
+
+tests["the drips keep an exact beat, though the page's timers are late"] = async () => {
+  const sound = await record(8, () => click("Turn the sound on"));
+  const times = onsets(sound, peak(sound) / 2);
+  expectEqual("the number of drips", times.length, 8);
+  times.slice(1).forEach((time, i) => expectWithin("a gap", time - times[i], 0.797, 0.803));
+};
+
+tests["a quick run on one hollow doesn't pile up"] = async () => {
+  let first, last;
+  const sound = await record(12, async (wait) => {
+    await click("Pause");
+    await setVolume(30);
+    await click("6");
+    await wait(1);
+    await press("ArrowDown Enter");
+    first = secondsPlayed;
+    await wait(6);
+
+    // At this rate a step is a whole number of A4's waves, so that the strikes would add up.
+    for (let strikes = 0; strikes < 8; strikes++) {
+      await press("Delete Enter");
+      last = secondsPlayed;
+      await wait(0.1);
+    }
+  }, 40960);
+  const [alone, inRun] = [first, last].map((at) => peak(clip(sound, at, 0.5)));
+  expectWithin("the last strike, beside one alone", inRun / alone, 0.5, 2.5);
+};
+
+tests["the busiest cave is loud at full volume, but doesn't clip"] = async () => {
+  const sound = await record(20, async () => {
+    await setVolume(100);
+    await click("Visit a grown cave");
+    await click("The Rain Cathedral");
+  });
+  expectWithin("the peak", peak(sound), 0.5, 0.95);
+};

@@ -39,3 +39,24 @@ function noteHeard({ left, right, rate }) {
   const letter = "C C♯ D D♯ E F F♯ G G♯ A A♯ B".split(" ")[semitones % 12];
   return `${letter}${Math.floor(semitones / 12)}${off > 0 ? "+" : ""}${off || ""}`;
 }
+
+// The seconds in which an echo falls by 60 dB. As in a real room, that's judged from how long the
+// energy that's still to come takes to fall from 5 dB down to 45 dB down.
+function echoSeconds({ left, right, rate }) {
+  const toCome = new Float64Array(left.length + 1);
+  for (let i = left.length - 1; i >= 0; i--) toCome[i] = toCome[i + 1] + left[i] ** 2 + right[i] ** 2;
+  const fallenBy = (decibels) => toCome.findIndex((rest) => rest < toCome[0] / 10 ** (decibels / 10));
+  return (((fallenBy(45) - fallenBy(5)) / rate) * 60) / 40;
+}
+
+// The times at which the sound rises above `level`, after a quarter of a second or more below it.
+function onsets({ left, rate }, level) {
+  const times = [];
+  let lastLoud = -Infinity;
+  left.forEach((sample, i) => {
+    if (Math.abs(sample) < level) return;
+    if (i - lastLoud > rate / 4) times.push(i / rate);
+    lastLoud = i;
+  });
+  return times;
+}
