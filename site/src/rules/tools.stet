@@ -72,6 +72,13 @@ pub fn tap(edit cave: Cave, cell: Cell, in_hand: Piece?) {
 // Carries a piece to another cell. To the body that a stone leaves, that's like the chisel.
 pub fn drag(edit cave: Cave, from: Cell, to: Cell) {
   spec before = old cave.layout
+  claim if succeeds {
+    cave.layout.at(to) == before.at(from)
+  } else {
+    identical(cave.layout, before)
+  }
+
+  claim every other, piece in before.pieces { other == from or cave.layout.at(other) == piece }
 
   // No other body's note rises, and that includes any that the stone is set against.
   claim every other, _ in before.pieces {
