@@ -177,3 +177,16 @@ tests["the busiest cave is loud at full volume, but doesn't clip"] = async () =>
   });
   expectWithin("the peak", peak(sound), 0.5, 0.95);
 };
+
+tests["a chord of eight notes at full volume doesn't clip"] = async () => {
+  const sound = await record(3, async (wait) => {
+    await click("Pause");
+    await setVolume(100);
+    await click("1");
+    await wait(1);
+
+    // No time passes between these, and each sounds a new note. Only the limiter keeps them in.
+    await press("ArrowDown Enter Enter Enter Enter Enter Enter ArrowRight Enter Enter");
+  });
+  expectWithin("the peak", peak(sound), 0.5, 1);
+};
