@@ -35,10 +35,6 @@ fn add_touching(layout: Layout, edit body: List<Cell>, index: Int) {
   claim extends(body, old body) and has_all_touching(layout, body, body[index])
 
   for other, _ in layout.pieces {
-    invariant every done, _ in layout.pieces {
-      if not _rest.has(done) and joins(layout, body[index], done) { body.has(done) }
-    }
-
     if joins(layout, body[index], other) and not body.has(other) { body.push(other) }
   }
 }
@@ -105,8 +101,10 @@ pub proof fn adding_never_raises(before: Layout, after: Layout, cell: Cell) {
   require every other in body_at(before, cell) { size_at(after, other) >= size_at(before, other) }
   claim note_at(after, cell) <= note_at(before, cell)
 
-  // The body is no smaller than it was, and a larger body is never higher.
+  // The body is no smaller than it was.
   size_is_within(before, cell, after, cell)
+
+  // A larger body is never higher.
   larger_is_deeper(before.mineral, combined_size(before, cell), combined_size(after, cell))
 }
 
@@ -132,7 +130,6 @@ pub proof fn moving_never_raises(before: Layout, from: Cell, after: Layout, to: 
   part_is_no_larger(after, part.without(0), whole.without(0))
   prove part.without(0).sum(cell => size_at(before, cell))
     <= part.without(0).sum(cell => size_at(after, cell))
-  prove combined_size(before, from) <= combined_size(after, to)
   larger_is_deeper(before.mineral, combined_size(before, from), combined_size(after, to))
 }
 
