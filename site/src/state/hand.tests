@@ -86,3 +86,11 @@ test "the routes show what a ledge would do before it's set down" {
   point(tab, 0, 2)
   expect [-100, 0, 100].filter(x => reaches_pool_at(tab, x)) == [-100, 100]
 }
+
+test "tapping a hollow over and over deepens it, and then leaves it as it is" {
+  tab = open_tab("/")
+  for note in ["D5", "C5", "A4", "A4"] {
+    helpers.tap(tab, 0, 2)
+    expect notes(tab) == [note]
+  }
+}
