@@ -49,9 +49,8 @@ pub fn tap(edit cave: Cave, cell: Cell, in_hand: Piece?) {
     size_at(cave.layout, cell) == size_at(before, cell) + 1
   }
 
-  // Only two taps take stone away: the chisel's, and one that turns the largest stone back into the
-  // smallest. No other raises a note, anywhere in the cave.
-  spec takes_stone = in_hand is none or size_at(before, cell) == 6
+  // Only the chisel takes stone away. No other tap raises a note, anywhere in the cave.
+  spec takes_stone = in_hand is none
   claim every other, _ in before.pieces {
     if not takes_stone { note_at(cave.layout, other) <= note_at(before, other) }
   }
