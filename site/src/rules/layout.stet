@@ -22,7 +22,7 @@ pub table Leak | title: Str    | ticks_apart: Int {
 
 Leak is Json
 
-pub type Refusal = outside | occupied | nothing_there | in_the_way
+pub type Refusal = outside | occupied | nothing_there | in_the_way | full_grown
 
 pub type Layout {
   pub readonly cavern: Cavern,

@@ -4,7 +4,7 @@ import ./grotto { Cave }
 import ./hollows {
   adding_never_raises, body_at, moving_never_raises, note_at, size_at, stays_joined,
 }
-import ./layout { Piece }
+import ./layout { Piece, Refusal }
 
 pub table Tool | title: Str | purpose: Str {
   hollow       | "Hollow"   | "Rings when struck"
@@ -29,10 +29,12 @@ pub table tool_for(piece: Piece) -> Tool {
   :cup(_)    => :cup
 }
 
-// The next size, slope or mark. After the last, it's the first again.
+// The next size, slope or mark. Slopes and marks go round, but a hollow only grows.
 fn next_form(piece: Piece) -> Piece {
-  claim if piece is :hollow(size) { result is :hollow(next) and next == size % 6 + 1 }
+  claim fails == (piece == :hollow(6))
+  claim if succeeds and piece is :hollow(size) { result is :hollow(next) and next == size + 1 }
 
+  if piece == :hollow(6) { fail Refusal.full_grown }
   forms = tool_for(piece).pieces()
   index = forms.find(piece) else panic("every piece belongs to its tool")
   forms[(index + 1) % forms.size]
@@ -42,7 +44,7 @@ fn next_form(piece: Piece) -> Piece {
 // With none in hand, it's the chisel's.
 pub fn tap(edit cave: Cave, cell: Cell, in_hand: Piece?) {
   spec before = old cave.layout
-  claim succeeds == (in_hand is none or before.cavern.has(cell))
+  claim succeeds == (in_hand is none or (before.cavern.has(cell) and size_at(before, cell) < 6))
   claim every other: Cell { other == cell or cave.layout.at(other) == before.at(other) }
   claim if succeeds and before.at(cell) is none { cave.layout.at(cell) == in_hand }
   claim if in_hand is not none and 1 <= size_at(before, cell) < 6 {
@@ -50,9 +52,8 @@ pub fn tap(edit cave: Cave, cell: Cell, in_hand: Piece?) {
   }
 
   // Only the chisel takes stone away. No other tap raises a note, anywhere in the cave.
-  spec takes_stone = in_hand is none
   claim every other, _ in before.pieces {
-    if not takes_stone { note_at(cave.layout, other) <= note_at(before, other) }
+    if in_hand is not none { note_at(cave.layout, other) <= note_at(before, other) }
   }
 
   match (in_hand, cave.layout.at(cell)) {
@@ -62,7 +63,7 @@ pub fn tap(edit cave: Cave, cell: Cell, in_hand: Piece?) {
   }
 
   prove every other, _ in before.pieces {
-    if not takes_stone { note_at(cave.layout, other) <= note_at(before, other) }
+    if in_hand is not none { note_at(cave.layout, other) <= note_at(before, other) }
   } by {
     adding_never_raises(before, cave.layout, other)
   }

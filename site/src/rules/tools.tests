@@ -3,7 +3,7 @@ import ./sketch { sketch }
 import ./tuning { note_name }
 
 test "a tap changes the piece that's there, whatever is in hand" {
-  (before, after) = each((".", "3"), ("a", "b"), ("f", "a"), ("^", ">"), (">", "<"), ("8", "2"))
+  (before, after) = each((".", "3"), ("a", "b"), ("e", "f"), ("^", ">"), (">", "<"), ("8", "2"))
   var cave = Cave { layout: sketch([before]) }
   tap(edit cave, at(0, 0), :cup(3))
   expect cave.layout == sketch([after])
@@ -13,12 +13,15 @@ fn notes(cave: Cave, cells: [Cell]) -> List<Text> {
   cells.map(cell => note_name(note_at(cave.layout, cell)))
 }
 
-test "each tap on a stone deepens its whole body, until the stone starts again from size 1" {
+test "each tap on a stone deepens its whole body, until the stone is size 6" {
   var cave = Cave { layout: sketch(["ad."]) }
-  for note in ["A4", "G4", "G5"] {
+  for note in ["A4", "G4"] {
     tap(edit cave, at(0, 0), :hollow(1))
     expect notes(cave, [at(-1, 0), at(0, 0)]) == [note, note]
   }
+
+  expect tap(edit cave, at(0, 0), :hollow(1)) fails Refusal.full_grown
+  expect cave.layout == sketch(["af."])
 }
 
 test "a dragged stone deepens the hollow that it joins, and only the one that it leaves rises" {
@@ -34,8 +37,12 @@ test "a stone that's dragged round its own body keeps the note, unless it was th
   expect notes(cave, [at(1, 0), at(1, 1)]) == [note, note]
 }
 
-test "every piece has another form" (piece: Piece) {
-  expect next_form(piece) != piece and tool_for(next_form(piece)) == tool_for(piece)
+test "every piece but the largest hollow has another form" (piece: Piece) {
+  if piece == :hollow(6) {
+    expect next_form(piece) fails Refusal.full_grown
+  } else {
+    expect next_form(piece) != piece and tool_for(next_form(piece)) == tool_for(piece)
+  }
 }
 
 test "the chisel takes only what it touches" {

@@ -93,4 +93,6 @@ test "tapping a hollow over and over deepens it, and then leaves it as it is" {
     helpers.tap(tab, 0, 2)
     expect notes(tab) == [note]
   }
+
+  expect tab.is_visible("That stone is as large as they come. Set another against it to go deeper.")
 }

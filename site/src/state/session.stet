@@ -106,4 +106,5 @@ table reason_for(refusal: Refusal) -> Str {
   :occupied      => "There's a piece there already."
   :nothing_there => "That piece has gone."
   :in_the_way    => "Move the pieces away from the walls and the floor first."
+  :full_grown    => "That stone is as large as they come. Set another against it to go deeper."
 }
