@@ -25,6 +25,14 @@ test "a cup shows its mark and what it holds, and tips on that drop" {
   expect tab.count(css(".pip.filled")) == 0
 }
 
+test "a cup that's marked down below what it holds spills, but isn't seen to tip" {
+  tab = helpers.showing(["8"])
+  wait(3750ms)
+  tap(tab, 0, 0)
+  expect tab.texts(css("#cave .cup")) == ["2"] and tally(tab) == ["5", "0", "0", "5"]
+  expect tab.count(css(".pouring")) == 0
+}
+
 test "a piece lands in the cell that was tapped, in a window of any shape" {
   (width, height) = each((1280, 800), (1900, 700), (1100, 1300))
   tab = open_tab("/")
