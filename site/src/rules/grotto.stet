@@ -1,4 +1,5 @@
 // A cave with its water running.
+import ./cavern { Cell }
 import ./floor { Floor }
 import ./landing
 import ./layout { Layout }
@@ -39,6 +40,7 @@ pub fn Grotto.tick(edit self) -> List<Strike> {
   )
   claim landing.every_landing_strikes(drops, @water.drained - old @water.drained, built, result)
   claim every strike in result { landing.suits_its_cell(strike.impact, strike.cell, built) }
+  claim landing.only_a_tip_pours(old @water, @water, result)
 
   // Time passes, the leak drips on its beat, and the water never takes away any stone.
   claim @ticks == old @ticks + 1
@@ -70,6 +72,11 @@ pub fn Grotto.rebuild(edit self, take cave: Cave) {
 
   claim every cell, piece in old @cave.layout.pieces {
     if built.at(cell) == piece { @water.level(cell) == (old @water).level(cell) }
+  }
+
+  // Only a drop can tip a cup.
+  claim every cell: Cell {
+    if @water.is_pouring(cell) { (old @water).is_pouring(cell) }
   }
 
   cave.floor.fit(cave.layout)

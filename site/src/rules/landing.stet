@@ -59,6 +59,15 @@ pub spec fn cups_count_each_drop(
   }
 }
 
+// A cup starts to pour only as it tips.
+pub spec fn only_a_tip_pours(before: Water, after: Water, strikes: [Strike]) -> Bool {
+  every cell: Cell {
+    if after.is_pouring(cell) and not before.is_pouring(cell) {
+      any strike in strikes { strike.cell == cell and strike.impact is :tip(_) }
+    }
+  }
+}
+
 // The drops that are drained are those that land on the floor. It's a range because a stalagmite
 // can gain a row partway through a tick, and catch a later drop there.
 pub spec fn only_the_floor_drains(

@@ -73,6 +73,7 @@ pub fn Water.advance(edit self, layout: Layout, edit floor: Floor) -> List<Strik
   claim if (old self).is_in(layout.cavern) { @is_in(layout.cavern) }
   claim landing.every_drop_moves_on(old @falling, self, layout, floor)
   claim landing.cups_count_each_drop(old @falling, old self, self, layout, result)
+  claim landing.only_a_tip_pours(old self, self, result)
   claim landing.only_the_floor_drains(
     old @falling,
     @drained - old @drained,
@@ -91,6 +92,7 @@ pub fn Water.advance(edit self, layout: Layout, edit floor: Floor) -> List<Strik
     invariant floor.has_grown_from(old floor, layout)
     invariant landing.every_drop_moves_on(drops[..index], self, layout, floor)
     invariant landing.cups_count_each_drop(drops[..index], old self, self, layout, strikes)
+    invariant landing.only_a_tip_pours(old self, self, strikes)
     invariant landing.only_the_floor_drains(
       drops[..index],
       @drained - old @drained,
