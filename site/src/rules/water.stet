@@ -7,8 +7,8 @@ import ./layout { Layout, Mark, Slope }
 // Everything happens on a tick, which is what keeps the drips in time with each other.
 pub const ticks_per_row = 2
 
-// What a drop has just left.
-pub type Source = leak | air | ledge | cup | hollow
+// What a drop has just left. A `spill` is from a cup that lost its water without tipping.
+pub type Source = leak | air | ledge | cup | spill | hollow
 
 // A drop that's falling from one cell to another, in the row below.
 pub data Drop { from: Cell, to: Cell, source: Source, ticks_left: Int = ticks_per_row }
@@ -165,16 +165,16 @@ fn Water.fill(edit self, cell: Cell, mark: Mark) -> Impact {
   }
 
   @levels[cell] = 0
-  @falling.append(stream_from(cell, level))
+  @falling.append(stream_from(cell, level, :cup))
   :tip(level)
 }
 
 // A cup's drops fall a tick apart, so they play a quick run on whatever is below.
-fn stream_from(cup: Cell, count: Int) -> List<Drop> {
+fn stream_from(cup: Cell, count: Int, source: Source) -> List<Drop> {
   List.filled_by(count, place => Drop {
     from: cup,
     to: cup.below(),
-    source: :cup,
+    source,
     ticks_left: ticks_per_row + place,
   })
 }
@@ -212,11 +212,13 @@ pub fn Water.settle(edit self, layout: Layout) {
   claim cups_keep_their_water(old self, self, layout)
   claim drops_fall_on(old self, self, layout.cavern)
   claim only_the_rock_drains(old self, self, layout.cavern)
+  claim landing.only_a_tip_pours(old self, self, [])
 
   spec before = old self
   cups = @levels.keys()
   for index, cell in cups {
     invariant @total() == old @total()
+    invariant landing.only_a_tip_pours(before, self, [])
     invariant every cup: Cell {
       has_spilled = cups[..index].has(cup) and not can_hold(layout, cup, before.level(cup))
       if has_spilled { not @levels.has(cup) } else { @levels.get(cup) == before.levels.get(cup) }
@@ -228,7 +230,7 @@ pub fn Water.settle(edit self, layout: Layout) {
       == before.buried_drops(layout.cavern) + before.buried_in(cups[..index], layout.cavern)
 
     if not can_hold(layout, cell, @level(cell)) {
-      @falling.append(stream_from(cell, @level(cell)))
+      @falling.append(stream_from(cell, @level(cell), :spill))
       _ = @levels.swap_remove(cell)
     }
   }

@@ -67,6 +67,7 @@ pub fn position_of(drop: Drop, progress: F64) -> Point {
       x: mix(from.x + 40.0, to.x, progress),
       y: mix(from.y + 55.0, to.y, gathering_speed),
     }
+    :spill => Point { x: to.x, y: mix(from.y + 55.0, to.y, gathering_speed) }
     :ledge => {
       bounce = 150.0 * progress * (1.0 - progress)
       Point { x: mix(from.x, to.x, progress), y: mix(from.y, to.y, progress) - bounce }
