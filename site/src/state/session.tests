@@ -1,5 +1,5 @@
 import json
-import test_tabs { css, open_blank_tab, open_tab, role, wait }
+import test_tabs { BrowserTab, css, open_blank_tab, open_tab, role, wait }
 import ../helpers { FakeSpeaker, notes, press_all }
 import ../sound/speaker { Speaker }
 
@@ -50,4 +50,25 @@ test "building goes on when storage is full, with a warning" {
   tab.set_storage_full(true)
   press_all(tab, "down enter right enter")
   expect notes(tab) == ["E4"] and tab.is_visible(role(:alert))
+}
+
+fn slow_tab() -> BrowserTab {
+  tab = open_tab("/")
+  tab.set_frame_rate(1)
+  tab
+}
+
+// Aims the chisel at the bottom row under the leak, and says what's there.
+fn under_the_leak(tab: BrowserTab) -> Text {
+  press_all(tab, "4 down down down down")
+  tab.texts(css(".readout")).join("")
+}
+
+test "Undo leaves a stalagmite that has grown since the change" {
+  set_time_limit(120s)
+  tab = slow_tab()
+  tab.click("Jade")
+  wait(26s)
+  tab.click("Undo")
+  expect under_the_leak(tab) == "A stalagmite, 1 row tall."
 }
