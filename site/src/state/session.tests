@@ -1,4 +1,4 @@
-import json
+import json { Json }
 import test_tabs { BrowserTab, css, open_blank_tab, open_tab, role, wait }
 import ../helpers { FakeSpeaker, notes, press_all }
 import ../sound/speaker { Speaker }
@@ -71,4 +71,39 @@ test "Undo leaves a stalagmite that has grown since the change" {
   wait(26s)
   tab.click("Undo")
   expect under_the_leak(tab) == "A stalagmite, 1 row tall."
+}
+
+data SavedFloor { lime: Map<Int, Int> }
+SavedFloor is Json
+
+// How many drops have gone into this tab's stalagmites. Choosing a mineral makes it save them.
+fn all_lime(tab: BrowserTab) -> Int {
+  tab.click("Amethyst")
+  json.decode<SavedFloor>(tab.stored(:local, "floor") else "").lime.values().sum()
+}
+
+// None of these takes anything from a stalagmite.
+type Harmless = retune | hurry | tap_a_ledge | undo | redo | pause_or_play
+
+fn perform(tab: BrowserTab, step: Harmless) {
+  match step {
+    :retune => tab.click("Jade")
+    :hurry => if tab.is_enabled("Faster leak") { tab.click("Faster leak") }
+    :tap_a_ledge => press_all(tab, "escape 2 down enter")
+    :undo => press_all(tab, "ctrl+z")
+    :redo => press_all(tab, "ctrl+shift+z")
+    :pause_or_play => press_all(tab, "p")
+  }
+}
+
+test "the stalagmites keep every drop, whatever is done and undone" (steps: [Harmless; 6]) {
+  set_time_limit(120s)
+  tab = slow_tab()
+  wait(1s)
+  for step in steps {
+    perform(tab, step)
+    wait(800ms)
+  }
+
+  expect "{all_lime(tab)}" == helpers.tally(tab)[2]
 }
