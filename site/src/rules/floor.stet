@@ -118,3 +118,29 @@ pub fn Floor.fit(edit self, layout: Layout) {
     @lime[column] = min(@lime_in(column), most_lime(layout, column))
   }
 }
+
+// Takes in a change that turned another floor from `from` into `to`.
+pub fn Floor.follow(edit self, from: Floor, to: Floor) {
+  claim every column: Int { @lime_in(column) == followed(old self, from, to, column) }
+
+  columns = from.lime.keys() + to.lime.keys()
+  for index, column in columns {
+    invariant every other: Int {
+      if columns[..index].has(other) {
+        @lime_in(other) == followed(old self, from, to, other)
+      } else {
+        @lime_in(other) == (old self).lime_in(other)
+      }
+    }
+
+    (earlier, later) = (from.lime_in(column), to.lime_in(column))
+    if later < earlier { @lime[column] = min(@lime_in(column), later) }
+    if later > earlier { @lime[column] = max(@lime_in(column), later) }
+  }
+}
+
+// A column loses lime only if the change cut it down, and gains only if the change added to it.
+spec fn followed(floor: Floor, from: Floor, to: Floor, column: Int) -> Int {
+  (own, earlier, later) = (floor.lime_in(column), from.lime_in(column), to.lime_in(column))
+  if later < min(own, earlier) or later > max(own, earlier) { later } else { own }
+}

@@ -5,7 +5,7 @@ import ./landing
 import ./layout { Layout }
 import ./water { Strike, Water, cups_keep_their_water, drops_fall_on, only_the_rock_drains }
 
-// The part of a grotto that's made of stone, which is what Undo brings back.
+// The part of a grotto that's made of stone.
 pub data Cave { layout: Layout = Layout(), floor: Floor = Floor() }
 
 pub type Grotto {

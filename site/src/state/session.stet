@@ -1,9 +1,9 @@
 // The grotto that's on the screen.
 import storage
-import extra/undo
 import widgets/toasts
 import ../rules/floor { Floor }
 import ../rules/grotto { Cave, Grotto }
+import ../rules/history { History }
 import ../rules/layout { Layout, Refusal }
 import ../rules/water { Strike }
 
@@ -20,12 +20,12 @@ pub var current = Grotto(Cave { layout: @saved_layout.value, floor: @saved_floor
 pub live layout = @current.cave.layout
 pub live floor = @current.cave.floor
 
-var history = undo.History<Cave>.new(max_steps: 200)
+var history = History()
 pub live can_undo = @history.can_undo()
 pub live can_redo = @history.can_redo()
 
 // While the player is in another cave, their own waits here, and nothing is saved.
-data Visit { title: Text, home: Grotto, home_history: undo.History<Cave> }
+data Visit { title: Text, home: Grotto, home_history: History }
 
 var visit: Visit? = none
 pub live visiting = @visit?.title
@@ -38,25 +38,25 @@ pub fn tick() -> List<Strike> {
 
 // Changes the cave, or tells the player why it can't be done.
 pub fn change(make_change: fn(edit Cave) fails Refusal) {
-  var cave = copy @current.cave
-  @history.change(edit cave, make_change) catch refusal {
+  before = copy @current.cave
+  var cave = copy before
+  make_change(edit cave) catch refusal {
     toasts.show(reason_for(refusal))
     return
   }
 
   adopt(cave)
+  @history.record(before, @current.cave)
 }
 
 pub fn start_over() { change((edit cave) => cave = Cave {}) }
 
 pub fn go_back() {
-  var cave = copy @current.cave
-  if @history.undo(edit cave) { adopt(cave) }
+  if @history.go_back(@floor) is some(cave) { adopt(cave) }
 }
 
 pub fn go_forward() {
-  var cave = copy @current.cave
-  if @history.redo(edit cave) { adopt(cave) }
+  if @history.go_forward(@floor) is some(cave) { adopt(cave) }
 }
 
 fn adopt(cave: Cave) {
@@ -71,7 +71,7 @@ pub fn start_visit(title: Str, visited: Layout) {
   go_home()
   @visit = Visit { title, home: @current, home_history: @history }
   @current = Grotto(Cave { layout: visited })
-  @history.clear()
+  @history = History()
 }
 
 pub fn go_home() {
@@ -96,9 +96,9 @@ fn follow_other_tab() {
 }
 
 // The history goes, since Undo would erase the other tab's work.
-fn catch_up(edit home: Grotto, edit steps: undo.History<Cave>, built: Layout) {
+fn catch_up(edit home: Grotto, edit steps: History, built: Layout) {
   home.rebuild(Cave { ..home.cave, layout: built })
-  steps.clear()
+  steps = History()
 }
 
 table reason_for(refusal: Refusal) -> Str {

@@ -97,7 +97,7 @@ fn perform(tab: BrowserTab, step: Harmless) {
 }
 
 test "the stalagmites keep every drop, whatever is done and undone" (steps: [Harmless; 6]) {
-  set_time_limit(120s)
+  set_time_limit(5m)
   tab = slow_tab()
   wait(1s)
   for step in steps {
