@@ -73,6 +73,29 @@ test "Undo leaves a stalagmite that has grown since the change" {
   expect under_the_leak(tab) == "A stalagmite, 1 row tall."
 }
 
+test "a tab that was left paused doesn't erase the stalagmites that grew in another" {
+  set_time_limit(120s)
+  (busy, idle) = (slow_tab(), slow_tab())
+  idle.click("Pause")
+  wait(26s)
+  busy.close()
+  idle.click("Jade")
+  idle.reload()
+  expect under_the_leak(idle) == "A stalagmite, 1 row tall."
+}
+
+test "a stalagmite that's chiseled away isn't brought back by another running tab" {
+  set_time_limit(120s)
+  (first, second) = (slow_tab(), slow_tab())
+  wait(26s)
+  expect under_the_leak(first) == "A stalagmite, 1 row tall."
+  press_all(first, "enter")
+  first.close()
+  wait(5s)
+  second.reload()
+  expect under_the_leak(second) == "Open air."
+}
+
 data SavedFloor { lime: Map<Int, Int> }
 SavedFloor is Json
 
