@@ -1,6 +1,6 @@
 import json { Json }
 import test_tabs { BrowserTab, css, open_blank_tab, open_tab, role, wait }
-import ../helpers { FakeSpeaker, notes, press_all }
+import ../helpers { FakeSpeaker, notes, press_all, tally }
 import ../sound/speaker { Speaker }
 
 with test_tabs, Speaker = FakeSpeaker {}
@@ -105,6 +105,8 @@ fn all_lime(tab: BrowserTab) -> Int {
   json.decode<SavedFloor>(tab.stored(:local, "floor") else "").lime.values().sum()
 }
 
+fn drained(tab: BrowserTab) -> Int { tally(tab)[2].to_int() else panic("the tally has numbers") }
+
 // None of these takes anything from a stalagmite.
 type Harmless = retune | hurry | tap_a_ledge | undo | redo | pause_or_play
 
@@ -128,5 +130,33 @@ test "the stalagmites keep every drop, whatever is done and undone" (steps: [Har
     wait(800ms)
   }
 
-  expect "{all_lime(tab)}" == helpers.tally(tab)[2]
+  expect all_lime(tab) == drained(tab)
+}
+
+data Turn { is_first_tab: Bool, starts_over: Bool }
+
+test "tabs that take turns grow one floor, even if one begins on a visit" (turns: [Turn; 3]) {
+  set_time_limit(5m)
+  (first, second) = (open_tab("/"), helpers.showing([]))
+  for tab in [first, second] {
+    tab.set_frame_rate(1)
+    tab.click("Pause")
+  }
+
+  var expected = 0
+  for turn in turns {
+    tab = if turn.is_first_tab { first } else { second }
+    if tab.is_visible("Back to mine") { tab.click("Back to mine") }
+    if turn.starts_over {
+      tab.click("Start over")
+      expected = 0
+    }
+
+    earlier = drained(tab)
+    tab.click("Play")
+    wait(2s)
+    tab.click("Pause")
+    expected += drained(tab) - earlier
+    expect all_lime(tab) == expected
+  }
 }
