@@ -9,8 +9,13 @@ import ../rules/water { Strike }
 
 // The two are saved apart. Every open tab saves its stalagmites as they grow, and that mustn't
 // overwrite what was built in another.
-live saved_layout = storage.slot("layout", Layout(), on.outside_change: follow_other_tab())
-live saved_floor = storage.slot("floor", Floor(), shows_notice: false)
+live saved_layout = storage.slot("layout", Layout(), on.outside_change: follow_layout())
+
+live saved_floor =
+  storage.slot("floor", Floor(), shows_notice: false, on.outside_change: follow_floor())
+
+// The floor as it was last saved, by which this tab can tell what another has done to it.
+var shared_floor = @saved_floor.value
 
 const ticks_between_saves = 50
 
@@ -32,7 +37,7 @@ pub live visiting = @visit?.title
 
 pub fn tick() -> List<Strike> {
   strikes = @current.tick()
-  if @visit is none and @current.ticks % ticks_between_saves == 0 { @saved_floor.set(@floor) }
+  if @visit is none and @current.ticks % ticks_between_saves == 0 { save_floor() }
   strikes
 }
 
@@ -63,8 +68,13 @@ fn adopt(cave: Cave) {
   @current.rebuild(cave)
   if @visit is none {
     @saved_layout.set(@layout)
-    @saved_floor.set(@floor)
+    save_floor()
   }
+}
+
+fn save_floor() {
+  @shared_floor = @floor
+  @saved_floor.set(@floor)
 }
 
 pub fn start_visit(title: Str, visited: Layout) {
@@ -86,7 +96,7 @@ pub fn keep_visited() {
   change((edit cave) => cave = visited)
 }
 
-fn follow_other_tab() {
+fn follow_layout() {
   built = @saved_layout.value
   if edit @visit is some(away) {
     catch_up(edit away.home, edit away.home_history, built)
@@ -99,6 +109,21 @@ fn follow_other_tab() {
 fn catch_up(edit home: Grotto, edit steps: History, built: Layout) {
   home.rebuild(Cave { ..home.cave, layout: built })
   steps = History()
+}
+
+fn follow_floor() {
+  earlier = replace(edit @shared_floor, @saved_floor.value)
+  if edit @visit is some(away) {
+    regrow(edit away.home, earlier, @shared_floor)
+  } else {
+    regrow(edit @current, earlier, @shared_floor)
+  }
+}
+
+fn regrow(edit home: Grotto, from: Floor, to: Floor) {
+  var cave = copy home.cave
+  cave.floor.follow(from, to)
+  home.rebuild(cave)
 }
 
 table reason_for(refusal: Refusal) -> Str {
