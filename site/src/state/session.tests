@@ -121,8 +121,10 @@ fn perform(tab: BrowserTab, step: Harmless) {
   }
 }
 
-test "the stalagmites keep every drop, whatever is done and undone" (steps: [Harmless; 6]) {
+test "the stalagmites keep every drop, whatever is done and undone" {
   set_time_limit(5m)
+  change = each(Harmless.retune, Harmless.hurry, Harmless.tap_a_ledge)
+  steps = [change, Harmless.all[each(0..6)], Harmless.undo, each(Harmless.undo, Harmless.redo)]
   tab = slow_tab()
   wait(1s)
   for step in steps {
@@ -133,21 +135,20 @@ test "the stalagmites keep every drop, whatever is done and undone" (steps: [Har
   expect all_lime(tab) == drained(tab)
 }
 
-data Turn { is_first_tab: Bool, starts_over: Bool }
-
-test "tabs that take turns grow one floor, even if one begins on a visit" (turns: [Turn; 3]) {
+test "tabs that take turns grow one floor, even if one begins on a visit" {
   set_time_limit(5m)
-  (first, second) = (open_tab("/"), helpers.showing([]))
-  for tab in [first, second] {
+  (turns, starts_over) = ([each(0, 1), each(0, 1), each(0, 1)], each(false, true))
+  tabs = [open_tab("/"), helpers.showing([])]
+  for tab in tabs {
     tab.set_frame_rate(1)
     tab.click("Pause")
   }
 
   var expected = 0
-  for turn in turns {
-    tab = if turn.is_first_tab { first } else { second }
+  for index, turn in turns {
+    tab = tabs[turn]
     if tab.is_visible("Back to mine") { tab.click("Back to mine") }
-    if turn.starts_over {
+    if starts_over and index == 1 {
       tab.click("Start over")
       expected = 0
     }
