@@ -58,3 +58,22 @@ test "what another tab builds during a visit is waiting at home" {
   tab.click("Back to mine")
   expect notes(tab) == ["E4"] and tab.is_disabled("Undo")
 }
+
+test "what was built on a visit isn't thrown away without a question" {
+  tab = visiting_from_one_hollow()
+  press_all(tab, "down enter")
+  built = notes(tab)
+  expect built != staircase
+  if each(true, false) { tab.click("Back to mine") } else { choose_example(tab, "The Music Box") }
+  expect notes(tab) == built and tab.is_visible("Leave this cave?")
+  tab.click("Cancel")
+  expect notes(tab) == built
+}
+
+test "the browser asks before a reload just if a visited cave has been changed" {
+  (keys, count) = each(("down", 0), ("down enter", 1), ("down enter ctrl+z", 0))
+  tab = helpers.showing(["a"])
+  press_all(tab, keys)
+  tab.reload()
+  expect tab.browser_messages().size == count
+}
