@@ -20,6 +20,11 @@ with Speaker = WebAudio {}
 // Whatever moves a piece does it by `drag`, so what's proved there of the notes covers the page.
 claim never uses Layout.move except [tools.drag]
 
+// No way out of a visit drops what was built there without asking.
+claim before session.go_home() {
+  session.has_unkept_work returned false or dialog.confirm returned true
+}
+
 view Page() {
   <main
     class="grotto dark mineral-{session.layout.mineral.name}"

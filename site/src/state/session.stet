@@ -77,6 +77,9 @@ fn save_floor() {
   @saved_floor.set(@floor)
 }
 
+// Whether the player has changed a cave that they're only visiting.
+pub fn has_unkept_work() -> Bool { @visit is not none and @can_undo }
+
 pub fn start_visit(title: Str, visited: Layout) {
   go_home()
   @visit = Visit { title, home: @current, home_history: @history }
