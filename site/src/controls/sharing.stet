@@ -5,6 +5,7 @@ import router
 import widgets/toasts
 import ../rules/link
 import ../state/session
+import ./visiting
 
 pub view ShareButton() {
   <button on.click={await copy_link()}><Icon name={icons.link}/>"Copy a link to this cave"</button>
@@ -22,6 +23,7 @@ fn copy_link() {
 task open_link {
   word = router.query("cave") else return
   if link.decode(word) is some(sent) {
+    if not await visiting.may_leave() { return }
     session.start_visit("a friend’s cave", sent)
     await until session.visiting is none
   } else {

@@ -1,5 +1,6 @@
 // The ways into other caves, and back out of them.
 import icons { Icon }
+import router
 import widgets/dialog
 import widgets/menus
 import ../rules/examples { Example }
@@ -18,7 +19,10 @@ pub view ExampleMenu() {
   </menus.Menu>
 }
 
-fn visit(example: Example) {
+action visit(example: Example) {
+  skip if running
+
+  if not await may_leave() { return }
   session.start_visit(example.title, examples.layout_of(example))
   audio.wake()
 
@@ -31,7 +35,9 @@ pub view Whereabouts() {
     if session.visiting is some(title) {
       <p>"Visiting " <b>{title}</b> ". Changes here aren’t saved unless you keep it."</p>
       <div class="choices">
-        <button on.click={session.go_home()}>"Back to mine"</button>
+        <button on.click={if await may_leave() { session.go_home() }}>
+          "Back to mine"
+        </button>
         <button on.click={await keep()}>"Keep this cave"</button>
       </div>
     } else {
@@ -45,4 +51,17 @@ fn keep() {
   if await dialog.confirm("Keep this cave?", detail: detail, accept: "Replace mine") {
     session.keep_visited()
   }
+}
+
+// Asks first, if leaving would lose something.
+pub fn may_leave() -> Bool {
+  if not session.has_unkept_work() { return true }
+  detail = "What you’ve changed here will be lost, unless you keep the cave or copy its link."
+  await dialog.confirm("Leave this cave?", detail: detail, accept: "Leave")
+}
+
+task ask_before_closing {
+  run while session.has_unkept_work()
+
+  await router.ask_before_leaving("Leave this cave?")
 }

@@ -26,6 +26,8 @@ test "nothing done on a visit touches the player's own cave" {
   tab.click("Start over")
   wait(6s)
   choose_example(tab, "The Music Box")
+  tab.click("Leave")
+  expect notes(tab).size == 8
   expect (tab.stored(:local, "layout"), tab.stored(:local, "floor")) == saved
   tab.click("Back to mine")
   expect notes(tab) == ["D5"]
@@ -68,6 +70,9 @@ test "what was built on a visit isn't thrown away without a question" {
   expect notes(tab) == built and tab.is_visible("Leave this cave?")
   tab.click("Cancel")
   expect notes(tab) == built
+  tab.click("Back to mine")
+  tab.click("Leave")
+  expect notes(tab) == ["D5"]
 }
 
 test "the browser asks before a reload just if a visited cave has been changed" {
