@@ -169,6 +169,22 @@ tests["a quick run on one hollow doesn't pile up"] = async () => {
   expectWithin("the last strike, beside one alone", inRun / alone, 0.5, 2.5);
 };
 
+tests["a hollow rings on when another with the same note is struck"] = async () => {
+  let alone, paired;
+  const sound = await record(8, async (wait) => {
+    await click("Pause");
+    await setVolume(30);
+    await wait(1);
+    await press("ArrowDown ArrowLeft ArrowLeft Enter");
+    alone = secondsPlayed;
+    await wait(5);
+    await press("Delete Enter ArrowRight ArrowRight ArrowRight ArrowRight Enter");
+    paired = secondsPlayed;
+  });
+  const inLeftEar = (at) => Math.max(...clip(sound, at + 0.2, 0.05).left);
+  expectWithin("the left ear, beside one hollow alone", inLeftEar(paired) / inLeftEar(alone), 1, 2);
+};
+
 tests["the busiest cave is loud at full volume, but doesn't clip"] = async () => {
   const sound = await record(20, async () => {
     await setVolume(100);
