@@ -185,6 +185,39 @@ tests["a hollow rings on when another with the same note is struck"] = async () 
   expectWithin("the left ear, beside one hollow alone", inLeftEar(paired) / inLeftEar(alone), 1, 2);
 };
 
+// The volume is low, so that the limiter does nothing.
+tests["a hollow and any piece apart from it sound together as the sum of each alone"] = async () => {
+  const others = [["Hollow", "1"], ["Hollow", "2"], ["Ledge", "Both"], ["Cup", "3"]];
+  const times = [];
+  const sound = await record(50, async (wait) => {
+    async function strike([tool, form], there, back) {
+      await click(tool);
+      await click(form);
+      await press(`${there} Enter Delete ${back}`);
+    }
+
+    await click("Pause");
+    await setVolume(30);
+    await press("ArrowDown");
+    await wait(1);
+    for (const other of others) {
+      for (const struck of ["left", "right", "both"]) {
+        if (struck !== "right") await strike(["Hollow", "1"], "ArrowLeft", "ArrowRight");
+        if (struck !== "left") await strike(other, "ArrowRight", "ArrowLeft");
+        times.push(secondsPlayed);
+        await wait(4);
+      }
+    }
+  }, 24000);
+  for (const other of others) {
+    const [first, second, both] = times.splice(0, 3).map((at) => clip(sound, at, 1));
+    const [left, right] = ["left", "right"].map((ear) =>
+      both[ear].map((sample, i) => sample - first[ear][i] - second[ear][i]),
+    );
+    expectWithin(`the difference, with ${other}`, peak({ left, right }) / peak(both), 0, 0.01);
+  }
+};
+
 tests["the busiest cave is loud at full volume, but doesn't clip"] = async () => {
   const sound = await record(20, async () => {
     await setVolume(100);
