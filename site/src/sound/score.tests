@@ -8,7 +8,7 @@ fn heard(column: Int, impact: Impact) -> Sound {
 
 test "both stones of a body ring its one note" {
   sound = heard(each(-1, 0), :ring)
-  expect sound.timbre == :bell and sound.note == 69
+  expect sound.timbre == :bell and sound.note == 69 and sound.source == at(-1, 0)
 }
 
 test "a sound comes from its own side of the cave" {

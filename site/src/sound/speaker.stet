@@ -1,6 +1,6 @@
 // Plays sounds through the browser's Web Audio. It's behind a port so that tests can listen in.
 import browser
-import ../rules/cavern { Cavern }
+import ../rules/cavern { Cavern, Cell }
 import ../rules/tuning { Note }
 import ./echo { Ear }
 import ./score { Sound }
@@ -26,7 +26,7 @@ var recordings = Map<(Timbre, Note), AudioBuffer>()
 var last_tick_at = 0.0
 
 // The volume of each bell's latest strike.
-var ringing = Map<Note, GainNode>()
+var ringing = Map<(Cell, Note), GainNode>()
 
 // Ticks are played this many seconds ahead, so that a late timer doesn't make the rhythm stumble.
 const lead = 0.06
@@ -78,10 +78,11 @@ fn play_at(sound: Sound, time: F64) {
   source.connect(volume).connect(StereoPannerNode(context, pan: sound.pan)).connect(bus)
   source.start(time)
 
-  // A new strike damps the last one, or a cup's run would pile up into a roar.
+  // A new strike damps the same hollow's last one, or a cup's run would pile up into a roar.
   if sound.timbre == :bell {
-    if @ringing.get(sound.note) is some(earlier) { earlier.gain.set_target_at_time(0, time, 0.05) }
-    @ringing[sound.note] = volume
+    bell = (sound.source, sound.note)
+    if @ringing.get(bell) is some(earlier) { earlier.gain.set_target_at_time(0, time, 0.05) }
+    @ringing[bell] = volume
   }
 }
 
