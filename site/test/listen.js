@@ -239,3 +239,13 @@ tests["a chord of eight notes at full volume doesn't clip"] = async () => {
   });
   expectWithin("the peak", peak(sound), 0.5, 1);
 };
+
+tests["the drips that fell while the sound was stopped don't all come at once"] = async () => {
+  const sound = await record(8, async (wait, interrupt) => {
+    await setVolume(30);
+    await wait(4);
+    await interrupt(10);
+  });
+  const [before, after] = [peak(clip(sound, 0, 4)), peak(clip(sound, 4, 4))];
+  expectWithin("the peak after, beside the one before", after / before, 0.5, 2);
+};

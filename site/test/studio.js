@@ -7,31 +7,35 @@ const realFrame = window.requestAnimationFrame.bind(window);
 const timers = new Map();
 let lastTimer = 0;
 let secondsPlayed = 0;
+let secondsInterrupted = 0;
+const pageSeconds = () => secondsPlayed + secondsInterrupted;
 
-performance.now = () => secondsPlayed * 1000;
+performance.now = () => pageSeconds() * 1000;
 window.clearTimeout = (id) => timers.delete(id);
 window.setTimeout = (run, ms = 0) => {
-  timers.set(++lastTimer, { run, due: secondsPlayed + ms / 1000 });
+  timers.set(++lastTimer, { run, due: pageSeconds() + ms / 1000 });
   return lastTimer;
 };
 
 function runDueTimers() {
   for (const [id, timer] of [...timers]) {
-    if (timer.due <= secondsPlayed && timers.delete(id)) timer.run();
+    if (timer.due <= pageSeconds() && timers.delete(id)) timer.run();
   }
 }
 
 // Timers run only between steps, so they're up to about 45 ms late, as on a busy page.
 const framesPerStep = 2048;
 
-// Calls `play`, which uses the page and lets time pass by `wait`, and returns all that was heard.
+// Calls `play`, which uses the page and lets time pass by `wait` or `interrupt`, and returns all
+// that was heard.
 async function record(seconds, play, rate = 48000) {
   const context = new OfflineAudioContext(2, seconds * rate, rate);
   const renderOn = context.resume.bind(context);
 
   // As in the strictest browsers, nothing is heard until the page resumes its context.
   let resumedAt = Infinity;
-  const state = () => (resumedAt === Infinity ? "suspended" : "running");
+  let isInterrupted = false;
+  const state = () => (resumedAt === Infinity || isInterrupted ? "suspended" : "running");
   Object.defineProperty(context, "state", { get: state });
   context.resume = async () => void (resumedAt = Math.min(resumedAt, secondsPlayed));
   window.AudioContext = function () {
@@ -53,8 +57,21 @@ async function record(seconds, play, rate = 48000) {
     }
   }
 
+  // The browser stops the sound and its clock, as for a phone call, while the page runs on.
+  async function interrupt(time, meanwhile = () => {}) {
+    isInterrupted = true;
+    await meanwhile();
+    for (const end = secondsInterrupted + time; secondsInterrupted < end; ) {
+      secondsInterrupted += framesPerStep / rate;
+      runDueTimers();
+      await new Promise((done) => realTimeout(done));
+    }
+
+    isInterrupted = false;
+  }
+
   await drawn();
-  await play(wait);
+  await play(wait, interrupt);
   await wait(seconds);
   renderOn();
   const buffer = await rendered;
