@@ -249,3 +249,27 @@ tests["the drips that fell while the sound was stopped don't all come at once"] 
   const [before, after] = [peak(clip(sound, 0, 4)), peak(clip(sound, 4, 4))];
   expectWithin("the peak after, beside the one before", after / before, 0.5, 2);
 };
+
+tests["nothing that's done while the sound is stopped makes it come back louder"] = async () => {
+  const meanwhile = {
+    waiting: () => {},
+    building: () => press(Array(20).fill("2 Enter Delete 3 Enter Delete").join(" ")),
+    "moving the volume": () => setVolume(20),
+  };
+  const times = {};
+  const sound = await record(17, async (wait, interrupt) => {
+    await setVolume(20);
+    await click("Visit a grown cave");
+    await click("The Music Box");
+    await press("ArrowDown");
+    await wait(8);
+    for (const [name, act] of Object.entries(meanwhile)) {
+      await interrupt(6, act);
+      times[name] = secondsPlayed;
+      await wait(2.5);
+    }
+  });
+  for (const [name, at] of Object.entries(times)) {
+    expectWithin(`after ${name}`, peak(clip(sound, at, 2.5)) / peak(clip(sound, 0, 8)), 0.5, 2);
+  }
+};
