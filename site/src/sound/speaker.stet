@@ -24,6 +24,7 @@ data Rig { context: AudioContext, bus: GainNode, master: GainNode, echo: Convolv
 var audio_rig: Rig? = none
 var recordings = Map<(Timbre, Note), AudioBuffer>()
 var last_tick_at = 0.0
+var is_sound_waiting = false
 
 // The volume of each bell's latest strike.
 var ringing = Map<(Cell, Note), GainNode>()
@@ -73,6 +74,13 @@ pub WebAudio is Speaker {
 
 fn play_at(sound: Sound, time: F64) {
   Rig { context, bus, .. } = copy @audio_rig else return
+
+  // A stopped context's clock stands still, so all that it's given would come at once when it goes
+  // on. One sound may wait, since the first tap's is played while the context is still starting.
+  is_stopped = context.state != :running
+  if is_stopped and @is_sound_waiting { return }
+  @is_sound_waiting = is_stopped
+
   volume = GainNode(context, gain: sound.loudness)
   source = AudioBufferSourceNode(context, buffer: recording(sound))
   source.connect(volume).connect(StereoPannerNode(context, pan: sound.pan)).connect(bus)

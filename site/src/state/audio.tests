@@ -32,6 +32,13 @@ test "the volume goes from silence to full" {
   expect Speaker.level == expected
 }
 
+test "letting go of the volume asks for sound" {
+  tab = open_tab("/")
+  tab.fire_event("Volume", "change")
+  wait(2s)
+  expect heard() == [:plink]
+}
+
 test "a browser with no sound says so" {
   Speaker.switch_on.answer_next(false)
   tab = open_tab("/")
