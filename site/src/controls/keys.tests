@@ -50,6 +50,13 @@ test "a piece that's undone in the middle of its drag doesn't come back" {
   expect notes(tab) == []
 }
 
+test "holding P pauses the cave once" {
+  tab = open_tab("/")
+  tab.key_down("p")
+  tab.key_repeat("p")
+  expect tab.is_visible("Play")
+}
+
 test "the help opens and closes" {
   tab = open_tab("/")
   tab.click("How it works")
