@@ -50,11 +50,14 @@ test "a piece that's undone in the middle of its drag doesn't come back" {
   expect notes(tab) == []
 }
 
-test "holding P pauses the cave once" {
+test "holding any key but an arrow, Undo or Redo does no more than pressing it" {
   tab = open_tab("/")
-  tab.key_down("p")
-  tab.key_repeat("p")
-  expect tab.is_visible("Play")
+  press_all(tab, "down enter down enter")
+  key = each("p", "enter", "space", "delete", "backspace", "escape", "1", "2", "3", "4")
+  tab.key_down(key)
+  pressed = tab.screen()
+  tab.key_repeat(key)
+  expect tab.screen() == pressed and tab.is_visible("Play") == (key == "p")
 }
 
 test "the help opens and closes" {
