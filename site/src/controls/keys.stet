@@ -23,7 +23,7 @@ var listener = shortcuts.Listener()
 pub fn press_anywhere(event: KeyEvent) {
   match @listener.press(event, @commands) else return {
     :pick_up(tool) => hand.pick_up(tool)
-    :pause => playback.toggle_pause()
+    :pause => if not event.repeat { playback.toggle_pause() }
     :undo => session.go_back()
     :redo => session.go_forward()
     :let_go => hand.cancel()
