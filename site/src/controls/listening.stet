@@ -17,7 +17,14 @@ pub view Listening() {
   <label>
     <span class="caption">"Volume"</span>
     // A browser doesn't let a finger start the sound until it's lifted, which is the change.
-    <input type="range" min="0" max="100" value={audio.volume} on.input={audio.set_volume(value)} on.change={audio.wake()}/>
+    <input
+      type="range"
+      min="0"
+      max="100"
+      value={audio.volume}
+      on.input={audio.set_volume(value)}
+      on.change={audio.wake()}
+    />
   </label>
   <SleepTimer/>
 }

@@ -43,6 +43,8 @@ fn headroom(layout: Layout, column: Int) -> Height {
 
 // Lime doesn't build up behind a piece, or the stalagmite would shoot up once the piece was gone.
 fn most_lime(layout: Layout, column: Int) -> Lime {
+  claim result == room_for_lime(layout, column)
+
   room = headroom(layout, column)
   if lime_for_height.get(room + 1) is some(too_much) { too_much - 1 } else { lime_for_height[room] }
 }
@@ -91,13 +93,33 @@ pub fn Floor.deposit(edit self, layout: Layout, column: Int) {
   }
 
   // Each drop counts where there's room to grow, and none ever wears a stalagmite down.
-  claim if is_clear(layout, column, 4) {
-    @lime_in(column) == min((old self).lime_in(column) + 1, 800)
-  }
-
+  claim @has_counted(old self, layout, column, 1)
   claim @has_grown_from(old self, layout)
 
   @lime[column] = min(@lime_in(column) + 1, most_lime(layout, column))
+}
+
+// Whether a column has gained a lime for each of these drops, as far as it has room to.
+pub spec fn Floor.has_counted(
+  self,
+  earlier: Floor,
+  layout: Layout,
+  column: Int,
+  drops: Int,
+) -> Bool {
+  if drops == 0 {
+    @lime_in(column) == earlier.lime_in(column)
+  } else {
+    @lime_in(column) == min(earlier.lime_in(column) + drops, room_for_lime(layout, column))
+  }
+}
+
+// A stalagmite stops one drop short of the first row that has a piece.
+spec fn room_for_lime(layout: Layout, column: Int) -> Int {
+  if not is_clear(layout, column, 1) { return 29 }
+  if not is_clear(layout, column, 2) { return 99 }
+  if not is_clear(layout, column, 3) { return 299 }
+  if is_clear(layout, column, 4) { 800 } else { 799 }
 }
 
 pub spec fn Floor.has_grown_from(self, earlier: Floor, layout: Layout) -> Bool {

@@ -40,6 +40,7 @@ pub fn Grotto.tick(edit self) -> List<Strike> {
   )
   claim landing.every_landing_strikes(drops, @water.drained - old @water.drained, built, result)
   claim every strike in result { landing.suits_its_cell(strike.impact, strike.cell, built) }
+  claim landing.stalagmites_count_each_drop(drops, old @cave.floor, @cave.floor, built, result)
   claim landing.only_a_tip_pours(old @water, @water, result)
 
   // Time passes, the leak drips on its beat, and the water never takes away any stone.

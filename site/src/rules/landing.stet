@@ -84,6 +84,22 @@ spec fn caught_by(floor: Floor, drops: [Drop], layout: Layout) -> Int {
   drops.count(drop => is_due(drop) and floor.catches(layout, drop.to))
 }
 
+// The floor is struck only where a drop lands, and each strike goes into that column's stalagmite.
+pub spec fn stalagmites_count_each_drop(
+  drops: [Drop],
+  before: Floor,
+  after: Floor,
+  layout: Layout,
+  strikes: [Strike],
+) -> Bool {
+  (every strike in strikes { arrivals(drops, strike.cell) > 0 }) and every column: Int {
+    landed = strikes.count(
+      strike => strike.cell.column == column and strike.impact is :pool | :stalagmite(_)
+    )
+    after.has_counted(before, layout, column, landed)
+  }
+}
+
 // Each drop strikes the piece that it lands on, once, unless it's seeping from one hollow into the
 // next. Each that's drained strikes the floor.
 pub spec fn every_landing_strikes(

@@ -83,6 +83,7 @@ pub fn Water.advance(edit self, layout: Layout, edit floor: Floor) -> List<Strik
   )
   claim landing.every_landing_strikes(old @falling, @drained - old @drained, layout, result)
   claim every strike in result { landing.suits_its_cell(strike.impact, strike.cell, layout) }
+  claim landing.stalagmites_count_each_drop(old @falling, old floor, floor, layout, result)
   claim floor.has_grown_from(old floor, layout)
 
   var strikes = List<Strike>()
@@ -92,6 +93,7 @@ pub fn Water.advance(edit self, layout: Layout, edit floor: Floor) -> List<Strik
     invariant floor.has_grown_from(old floor, layout)
     invariant landing.every_drop_moves_on(drops[..index], self, layout, floor)
     invariant landing.cups_count_each_drop(drops[..index], old self, self, layout, strikes)
+    invariant landing.stalagmites_count_each_drop(drops[..index], old floor, floor, layout, strikes)
     invariant landing.only_a_tip_pours(old self, self, strikes)
     invariant landing.only_the_floor_drains(
       drops[..index],
