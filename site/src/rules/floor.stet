@@ -133,7 +133,7 @@ pub fn Floor.fit(edit self, layout: Layout) {
   // It leaves all that fits under the piece, and the other columns lose no lime at all.
   claim every column: Int { @height(layout, column) == (old self).height(layout, column) }
   claim every column: Int {
-    if is_clear(layout, column, 4) { @lime_in(column) == (old self).lime_in(column) }
+    @lime_in(column) == min((old self).lime_in(column), room_for_lime(layout, column))
   }
 
   for column in @lime.keys() {

@@ -75,6 +75,11 @@ pub fn Grotto.rebuild(edit self, take cave: Cave) {
     if built.at(cell) == piece { @water.level(cell) == (old @water).level(cell) }
   }
 
+  // No stalagmite is snapped off any lower than it has to be.
+  claim every column: Int {
+    @cave.floor.height(built, column) == (old cave.floor).height(built, column)
+  }
+
   // Only a drop can tip a cup.
   claim every cell: Cell {
     if @water.is_pouring(cell) { (old @water).is_pouring(cell) }

@@ -52,6 +52,7 @@ pub fn tap(edit cave: Cave, cell: Cell, in_hand: Piece?) {
   }
 
   // Only the chisel takes stone away. No other tap raises a note, anywhere in the cave.
+  claim if in_hand is not none { identical(cave.floor, old cave.floor) }
   claim every other, _ in before.pieces {
     if in_hand is not none { note_at(cave.layout, other) <= note_at(before, other) }
   }
@@ -72,8 +73,11 @@ pub fn tap(edit cave: Cave, cell: Cell, in_hand: Piece?) {
 // Carries a piece to another cell. To the body that a stone leaves, that's like the chisel.
 pub fn drag(edit cave: Cave, from: Cell, to: Cell) {
   spec before = old cave.layout
+  spec is_free = before.cavern.has(to) and (to == from or before.at(to) is none)
+  claim succeeds == (before.at(from) is not none and is_free)
+  claim identical(cave.floor, old cave.floor)
   claim if succeeds {
-    cave.layout.at(to) == before.at(from)
+    cave.layout.at(to) == before.at(from) and (to == from or cave.layout.at(from) is none)
   } else {
     identical(cave.layout, before)
   }
@@ -112,6 +116,14 @@ pub fn chisel(edit cave: Cave, cell: Cell) {
   claim cave.layout.at(cell) is none
   claim every other: Cell {
     other == cell or cave.layout.at(other) == (old cave.layout).at(other)
+  }
+
+  // It takes down the stalagmite that it touches, and no other.
+  spec before = old cave
+  claim every column: Int {
+    is_struck = column == cell.column and before.floor.catches(before.layout, cell)
+    left = if is_struck { 0 } else { before.floor.height(before.layout, column) }
+    cave.floor.height(before.layout, column) == left
   }
 
   if cave.floor.catches(cave.layout, cell) {
