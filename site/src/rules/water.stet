@@ -137,6 +137,20 @@ fn Water.land(edit self, drop: Drop, layout: Layout, edit floor: Floor) -> Impac
 
   claim every other: Cell { other == drop.to or @level(other) == (old self).level(other) }
 
+  // A ledge sheds to its own side, or to each by turns. The wall sends a drop straight down.
+  claim if layout.at(drop.to) is some(:ledge(slope)) {
+    goes_right = slope == :right or (slope == :both and (old self).leans_right(drop.to))
+    beside = drop.to.column + (if goes_right { 1 } else { -1 })
+    is_open = -layout.cavern.reach <= beside <= layout.cavern.reach
+    @falling.last() is some(shed)
+      and shed.to.column == (if is_open { beside } else { drop.to.column })
+      and (slope != :both or @leans_right(drop.to) != goes_right)
+  }
+
+  claim every other: Cell {
+    other == drop.to or @leans_right(other) == (old self).leans_right(other)
+  }
+
   // No drop is counted as drained until it reaches the pool or a stalagmite.
   claim @drained == old @drained + (if (old floor).catches(layout, drop.to) { 1 } else { 0 })
   claim floor.has_grown_from(old floor, layout)
