@@ -17,7 +17,7 @@ import ./state/session
 
 with Speaker = WebAudio {}
 
-// Whatever moves a piece does it by `drag`, so what's proved there of the notes covers the page.
+// The page can't call `Layout.move` and skip what's proved of the notes in `drag`.
 claim never uses Layout.move except [tools.drag]
 
 // No way out of a visit drops what was built there without asking.

@@ -20,7 +20,7 @@ pub fn encode(layout: Layout) -> Text {
 
 fn letters(numbers: [Int]) -> Text { numbers.map(number => "{Char('a' + u8(number))}").join("") }
 
-// This is none if the word has been damaged.
+// This is none if the word isn't a layout. One that's cut off between two pieces still is one.
 pub fn decode(word: Str) -> Layout? {
   numbers = word.bytes.map(letter => Int(letter) - Int(u8('a')))
   [cavern, leak, mineral, ..] = numbers else return none
