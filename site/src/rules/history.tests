@@ -51,7 +51,14 @@ test "Redo mends a stalagmite that Undo put a piece back into" {
 test "undoing everything and redoing it all loses nothing" (steps: List<Step>) {
   (undos, redos) = (List.filled(steps.size, Step.back), List.filled(steps.size, Step.forward))
   (first, again) = (after(steps + redos), after(steps + redos + undos + redos))
-  expect after(steps + undos).layout == Layout() and again.layout == first.layout
+  if steps.size <= 200 { expect after(steps + undos).layout == Layout() }
+  expect again.layout == first.layout
   expect again.floor.height(again.layout, 0) == first.floor.height(first.layout, 0)
   expect again.floor.progress(0) == first.floor.progress(0)
+}
+
+test "Undo goes back 200 changes, and no further" {
+  (count, pieces_left) = each((200, 0), (201, 1))
+  steps = List.filled(count, Step.set(4)) + List.filled(count, Step.back)
+  expect after(steps).layout.pieces.size == pieces_left
 }
