@@ -23,7 +23,7 @@ body { background: #05070d }
   --popover: oklch(0.22 0.03 var(--rock-hue));
 
   display: grid;
-  grid-template: "title stage listening" auto "building stage listening" minmax(0, 1fr) / 17.5rem minmax(0, 1fr) 16rem;
+  grid-template: "title stage playing" 4.25rem "title stage listening" auto "building stage listening" minmax(0, 1fr) / 17.5rem minmax(0, 1fr) 16rem;
   height: 100dvh;
   overflow: clip;
   color: var(--ink);
@@ -41,7 +41,9 @@ h1 { font-size: 2rem; font-weight: 400; font-style: italic; line-height: 1.05; c
 .panel { display: flex; flex-direction: column; gap: 1.1rem; padding: 1.5rem 1.25rem; overflow-y: auto }
 .panel > * { flex: none }
 .building { grid-area: building }
-.listening { grid-area: listening }
+.playing { grid-area: playing; flex-direction: row; align-items: center; gap: 0.9rem; padding-block: 0.75rem 0 }
+.playing > button { flex: auto }
+.listening { grid-area: listening; padding-top: 0.35rem }
 
 :is(.panel, .whereabouts) button:not([role="menuitem"]) { color: inherit; background: oklch(0.8 0.05 var(--hue) / 0.06); border: 1px solid var(--edge); box-shadow: none }
 :is(.panel, .whereabouts) button:hover:enabled { background: oklch(0.8 0.05 var(--hue) / 0.14) }
@@ -52,15 +54,16 @@ h1 { font-size: 2rem; font-weight: 400; font-style: italic; line-height: 1.05; c
 .choices > button { flex: auto; min-width: 0; padding-inline: 0 }
 .elsewhere { display: grid; gap: 0.25rem; margin-top: auto }
 
-/* On a narrow screen the cave comes first, with the tools right under it. */
+/* On a narrow screen the cave comes first, with Pause and the tools right under it. */
 @media (width < 62rem) {
-  .grotto { grid-template: "title title" "stage stage" "building listening" 1fr / 1fr 1fr; height: auto; min-height: 100dvh }
+  .grotto { grid-template: "title title" "stage stage" "playing playing" "building listening" 1fr / 1fr 1fr; height: auto; min-height: 100dvh }
   .grotto > header { padding: 1rem 1rem 0.5rem }
   h1 { font-size: 1.6rem }
   .scene { height: min(100vw, max(58svh, 19rem)) }
   .panel { gap: 0.9rem; padding: 0 1rem 1.5rem; overflow: visible }
+  .playing { padding-bottom: 0.5rem }
 }
 
 @media (width < 38rem) {
-  .grotto { grid-template: "title" "stage" "building" "listening" 1fr / minmax(0, 1fr) }
+  .grotto { grid-template: "title" "stage" "playing" "building" "listening" 1fr / minmax(0, 1fr) }
 }

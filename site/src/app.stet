@@ -3,7 +3,7 @@ import widgets/toasts
 import ./controls/guide { Guide }
 import ./controls/help { Help }
 import ./controls/keys
-import ./controls/listening { Listening, SoundInvitation }
+import ./controls/listening { GrowthSwitch, Listening, PauseButton, SoundInvitation }
 import ./controls/shaping { CavernSize, History, LeakRate, Minerals }
 import ./controls/sharing { ShareButton }
 import ./controls/tally { Tally }
@@ -39,6 +39,10 @@ view Page() {
       <SoundInvitation/>
       <Guide/>
     </div>
+    <section class="panel playing" aria-label="Water and growth">
+      <PauseButton/>
+      <GrowthSwitch/>
+    </section>
     <section class="panel building" aria-label="Build">
       <Toolbox/>
       <History/>

@@ -5,7 +5,7 @@ import ../state/hand
 import ../state/playback
 import ../state/session
 
-pub type Shortcut = pick_up(Tool) | pause | undo | redo | let_go
+pub type Shortcut = pick_up(Tool) | pause | grow | undo | redo | let_go
 
 pub live commands: List<Command<Shortcut>> = [
   Command { id: :pick_up(:hollow), label: "Hollow", keys: "1" },
@@ -13,6 +13,7 @@ pub live commands: List<Command<Shortcut>> = [
   Command { id: :pick_up(:cup), label: "Cup", keys: "3" },
   Command { id: :pick_up(:chisel), label: "Chisel", keys: "4" },
   Command { id: :pause, label: "Pause or play", keys: "p" },
+  Command { id: :grow, label: "Let it grow, or not", keys: "g" },
   Command { id: :undo, label: "Undo", keys: "mod+z" },
   Command { id: :redo, label: "Redo", keys: "mod+shift+z" },
   Command { id: :let_go, label: "Cancel a drag", keys: "escape" },
@@ -24,6 +25,7 @@ pub fn press_anywhere(event: KeyEvent) {
   match @listener.press(event, @commands) else return {
     :pick_up(tool) => hand.pick_up(tool)
     :pause => if not event.repeat { playback.toggle_pause() }
+    :grow => if not event.repeat { session.toggle_growth() }
     :undo => session.go_back()
     :redo => session.go_forward()
     :let_go => hand.cancel()

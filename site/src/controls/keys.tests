@@ -53,11 +53,12 @@ test "a piece that's undone in the middle of its drag doesn't come back" {
 test "holding any key but an arrow, Undo or Redo does no more than pressing it" {
   tab = open_tab("/")
   press_all(tab, "down enter down enter")
-  key = each("p", "enter", "space", "delete", "backspace", "escape", "1", "2", "3", "4")
+  key = each("p", "g", "enter", "space", "delete", "backspace", "escape", "1", "2", "3", "4")
   tab.key_down(key)
   pressed = tab.screen()
   tab.key_repeat(key)
   expect tab.screen() == pressed and tab.is_visible("Play") == (key == "p")
+  expect tab.is_checked("Let it grow") == (key != "g")
 }
 
 test "the help opens and closes" {

@@ -1,5 +1,6 @@
 label { gap: 0 }
 input { accent-color: var(--glow); --primary: var(--glow) }
+.growth { gap: 0.5rem; align-items: center; white-space: nowrap }
 
 /* It floats on the pool, where it covers no cell. */
 .invitation {

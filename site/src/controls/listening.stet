@@ -2,9 +2,10 @@
 import icons { Icon }
 import ../state/audio
 import ../state/playback
+import ../state/session
 import ../state/sleep_timer
 
-pub view Listening() {
+pub view PauseButton() {
   <button on.click={playback.toggle_pause()}>
     if playback.is_paused {
       <Icon name={icons.play}/>
@@ -14,6 +15,21 @@ pub view Listening() {
       "Pause"
     }
   </button>
+}
+
+pub view GrowthSwitch() {
+  <label class="growth">
+    <input
+      type="checkbox"
+      role="switch"
+      checked={session.layout.is_growing}
+      on.change={session.toggle_growth()}
+    />
+    "Let it grow"
+  </label>
+}
+
+pub view Listening() {
   <label>
     <span class="caption">"Volume"</span>
     // A browser doesn't let a finger start the sound until it's lifted, which is the change.

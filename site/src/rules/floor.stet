@@ -96,10 +96,13 @@ pub fn Floor.deposit(edit self, layout: Layout, column: Int) {
   claim @has_counted(old self, layout, column, 1)
   claim @has_grown_from(old self, layout)
 
-  @lime[column] = min(@lime_in(column) + 1, most_lime(layout, column))
+  if layout.is_growing {
+    @lime[column] = min(@lime_in(column) + 1, most_lime(layout, column))
+  }
 }
 
-// Whether a column has gained a lime for each of these drops, as far as it has room to.
+// Whether a column has gained a lime for each of these drops, as far as it has room to. It gains
+// none while growth is switched off.
 pub spec fn Floor.has_counted(
   self,
   earlier: Floor,
@@ -107,7 +110,7 @@ pub spec fn Floor.has_counted(
   column: Int,
   drops: Int,
 ) -> Bool {
-  if drops == 0 {
+  if drops == 0 or not layout.is_growing {
     @lime_in(column) == earlier.lime_in(column)
   } else {
     @lime_in(column) == min(earlier.lime_in(column) + drops, room_for_lime(layout, column))

@@ -45,3 +45,10 @@ test "a busier drip never has the shorter stalagmite" (quiet: u8, more: u8) {
   expect after_drops(Layout(), Int(quiet) + more).height(Layout(), 0)
     >= after_drops(Layout(), quiet).height(Layout(), 0)
 }
+
+test "with growth off, a stalagmite gains nothing and still catches drops" {
+  var still = Layout(), floor = after_drops(Layout(), 99)
+  still.is_growing = false
+  floor.deposit(still, each(0, 1))
+  expect floor == after_drops(Layout(), 99) and floor.catches(still, at(0, 6))
+}

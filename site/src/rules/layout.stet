@@ -1,4 +1,5 @@
-// Everything that the player chooses: the cavern, its leak, its mineral and the pieces in it.
+// Everything that the player chooses: the cavern, its leak, its mineral, the pieces in it, and
+// whether its stalagmites grow.
 import json { Json }
 import ./cavern { Cavern, Cell }
 import ./tuning { Mineral }
@@ -29,6 +30,7 @@ pub type Layout {
   pub readonly pieces: Map<Cell, Piece>,
   pub leak: Leak,
   pub mineral: Mineral,
+  pub is_growing: Bool = true,
 }
   // No piece is ever buried in the rock.
   claim every cell, _ in @pieces { @cavern.has(cell) }
