@@ -25,7 +25,7 @@ pub fn suggestion(layout: Layout) -> Text {
 }
 
 pub fn describe(cave: Cave, cell: Cell) -> Text {
-  Cave { layout, floor } = cave
+  Cave { layout, floor, spires: _ } = cave
   match layout.at(cell) {
     some(:hollow(_)) => describe_hollow(layout, cell)
     some(:ledge(:both)) => "A ledge that sheds left and right by turns."

@@ -6,6 +6,8 @@ import json { Json }
 pub data Cell { column: Int, row: Int }
 Cell is Json
 
+pub fn Cell.above(self) -> Cell { Cell { column: @column, row: @row - 1 } }
+
 pub fn Cell.below(self) -> Cell { Cell { column: @column, row: @row + 1 } }
 
 // Cells touch if they share a side. A corner isn't enough.

@@ -3,10 +3,11 @@ import ./cavern { Cell }
 import ./floor { Floor }
 import ./landing
 import ./layout { Layout }
+import ./spires { Spires }
 import ./water { Strike, Water, cups_keep_their_water, drops_fall_on, only_the_rock_drains }
 
 // The part of a grotto that's made of stone.
-pub data Cave { layout: Layout = Layout(), floor: Floor = Floor() }
+pub data Cave { layout: Layout = Layout(), floor: Floor = Floor(), spires: Spires = Spires() }
 
 pub type Grotto {
   pub readonly cave: Cave,
@@ -23,6 +24,7 @@ pub type Grotto {
 
 pub fn Grotto.new(take cave: Cave) -> Grotto {
   cave.floor.fit(cave.layout)
+  cave.spires.fit(cave.layout)
   Grotto { cave, water: Water(), leaked: 0, ticks: 0 }
 }
 
@@ -49,13 +51,14 @@ pub fn Grotto.tick(edit self) -> List<Strike> {
   claim identical(@cave.layout, built) and @cave.floor.has_grown_from(old @cave.floor, built)
 
   strikes = @water.advance(@cave.layout, edit @cave.floor)
+  crumbled = @cave.spires.grow(@cave.layout, strikes)
   if @ticks % @cave.layout.leak.ticks_apart == 0 {
     @water.drip()
     @leaked += 1
   }
 
   @ticks += 1
-  strikes
+  strikes + crumbled
 }
 
 // Changes the cave while its water goes on running.
@@ -86,6 +89,7 @@ pub fn Grotto.rebuild(edit self, take cave: Cave) {
   }
 
   cave.floor.fit(cave.layout)
+  cave.spires.fit(cave.layout)
   @water.settle(cave.layout)
   @cave = cave
 }

@@ -126,5 +126,6 @@ pub spec fn suits_its_cell(impact: Impact, cell: Cell, layout: Layout) -> Bool {
     :fill(level) => layout.at(cell) is some(:cup(mark)) and 0 < level < mark
     :tip(poured) => layout.at(cell) is some(:cup(mark)) and poured == mark
     :pool | :stalagmite(_) => layout.at(cell) is none
+    :crumble => false
   }
 }

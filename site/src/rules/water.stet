@@ -13,7 +13,15 @@ pub type Source = leak | air | ledge | cup | spill | hollow
 // A drop that's falling from one cell to another, in the row below.
 pub data Drop { from: Cell, to: Cell, source: Source, ticks_left: Int = ticks_per_row }
 
-pub type Impact = ledge | fill(level: Int) | tip(poured: Int) | ring | pool | stalagmite(Height)
+// A `crumble` is a spire's, and comes as well as the strike of the drop that brought it down.
+pub type Impact =
+  | ledge
+  | fill(level: Int)
+  | tip(poured: Int)
+  | ring
+  | pool
+  | stalagmite(Height)
+  | crumble
 
 pub data Strike { cell: Cell, impact: Impact }
 

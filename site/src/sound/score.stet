@@ -27,6 +27,7 @@ pub fn sound_of(strike: Strike, layout: Layout) -> Sound {
     :tip(_) => (Timbre.knock, mineral.note(11), 0.42)
     :pool => (Timbre.plink, mineral.note(floor_step + 2) + 12, 0.28)
     :stalagmite(height) => (Timbre.chime, mineral.note(floor_step + 1 + height) + 12, 0.26)
+    :crumble => (Timbre.patter, mineral.note(floor_step) + 12, 0.18)
   }
 
   pan = 0.8 * F64(cell.column) / F64(layout.cavern.reach)

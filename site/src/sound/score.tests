@@ -20,3 +20,8 @@ test "a cup's note rises as it fills, and a stalagmite's falls as it grows" {
   expect [1, 2, 3].map(level => heard(1, :fill(level)).note) == [62, 64, 67]
   expect heard(1, :stalagmite(4)).note < heard(1, :stalagmite(1)).note
 }
+
+test "a crumbling stalagmite patters, more softly than a ring" {
+  expect heard(0, :crumble).timbre == :patter
+  expect heard(0, :crumble).loudness < heard(0, :ring).loudness / 2.0
+}

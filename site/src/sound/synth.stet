@@ -14,10 +14,12 @@ pub table Timbre | bend: F64 {
   gulp           | 0.3
   tick           | 0.1
   knock          | -0.12
+  patter         | 0.0
 }
 
-// `ratio` multiplies the note's pitch, and `decay` is the seconds in which it falls to 1/e.
-data Partial { ratio: F64, level: F64, decay: F64 }
+// `ratio` multiplies the note's pitch, and `decay` is the seconds in which it falls to 1/e. It
+// starts after `delay` seconds.
+data Partial { ratio: F64, level: F64, decay: F64, delay: F64 = 0.0 }
 
 fn partial(ratio: F64, level: F64, decay: F64) -> Partial { Partial { ratio, level, decay } }
 
@@ -29,8 +31,21 @@ fn partials_of(timbre: Timbre, pitch: F64) -> List<Partial> {
     :gulp => [partial(1.0, 0.8, 0.055), partial(2.0, 0.15, 0.025)]
     :tick => [partial(1.0, 0.5, 0.012), partial(1.59, 0.3, 0.007), partial(2.71, 0.2, 0.004)]
     :knock => [partial(1.0, 0.6, 0.07), partial(2.57, 0.27, 0.03), partial(4.9, 0.12, 0.012)]
+    :patter => grains
   }
 }
+
+// Bits of a stalagmite, which land at uneven times and ever more faintly.
+const grains: List<Partial> = [
+  Partial { ratio: 1.0, level: 0.6, decay: 0.008 },
+  Partial { ratio: 1.71, level: 0.45, decay: 0.005, delay: 0.04 },
+  Partial { ratio: 0.77, level: 0.55, decay: 0.009, delay: 0.095 },
+  Partial { ratio: 1.33, level: 0.4, decay: 0.006, delay: 0.125 },
+  Partial { ratio: 2.09, level: 0.3, decay: 0.004, delay: 0.2 },
+  Partial { ratio: 0.91, level: 0.27, decay: 0.007, delay: 0.26 },
+  Partial { ratio: 1.52, level: 0.18, decay: 0.005, delay: 0.37 },
+  Partial { ratio: 1.87, level: 0.12, decay: 0.004, delay: 0.5 },
+]
 
 // A deep hollow rings for longer, and has stronger overtones so that small headphones carry it. The
 // second partial is slightly sharp, and beats slowly against the first, as in a singing bowl.
@@ -53,8 +68,9 @@ fn Partial.length(self) -> Int { (7.0 * @decay * sample_rate).to_int_clamped() }
 pub fn samples_of(timbre: Timbre, note: Note) -> List<F32> {
   var samples = List<F32>()
   for part in partials_of(timbre, hertz(note)) {
-    samples.grow_by(max(part.length() - samples.size, 0), 0.0)
-    add_partial(edit samples, part, hertz(note), timbre.bend)
+    start = (part.delay * sample_rate).to_int_clamped()
+    samples.grow_by(max(start + part.length() - samples.size, 0), 0.0)
+    add_partial(edit samples[start..], part, hertz(note), timbre.bend)
   }
 
   samples

@@ -18,7 +18,17 @@ test "a deeper hollow rings for longer" {
 }
 
 test "every sound can be heard, doesn't clip, and starts and ends without a click" {
-  samples = samples_of(Timbre.all[each(0..6)], each(39, 88))
+  samples = samples_of(Timbre.all[each(0..7)], each(39, 88))
   expect samples.any(sample => sample > 0.25) and samples.all(sample => sample.abs() < 1.0)
   expect samples[0] == 0.0 and samples[samples.size - 1].abs() < 0.001
+}
+
+test "a patter is a string of grains, with quiet between them" {
+  is_loud = samples_of(:patter, 88).chunks(120).map(moment => moment.any(sample => sample > 0.04))
+  var starts = 0
+  for index, loud in is_loud {
+    if loud and (index == 0 or not is_loud[index - 1]) { starts += 1 }
+  }
+
+  expect starts == 8
 }

@@ -56,7 +56,9 @@ pub fn change(make_change: fn(edit Cave) fails Refusal) {
 
 pub fn start_over() { change((edit cave) => cave = Cave {}) }
 
-pub fn toggle_growth() { change((edit cave) => cave.layout.is_growing = not cave.layout.is_growing) }
+pub fn toggle_growth() {
+  change((edit cave) => cave.layout.is_growing = not cave.layout.is_growing)
+}
 
 pub fn go_back() {
   if @history.go_back(@floor) is some(cave) { adopt(cave) }

@@ -1,0 +1,65 @@
+// The stalagmites that grow on pieces. The code calls them spires, to tell them from the floor's.
+// Each goes by the cell of its piece, and stands in the cell above that.
+import ./cavern { Cell }
+import ./layout { Layout }
+import ./water { Strike }
+
+// The counts at which a spire reaches each height.
+pub const half_row_at = 60
+pub const whole_row_at = 120
+
+// What a spire stands on.
+pub table Base | crumbles_at: Int {
+  ledge        | 170
+  hollow       | 230
+}
+
+// This is none if no spire can grow on this cell.
+pub fn base_at(layout: Layout, cell: Cell) -> Base? {
+  if cell.row <= 0 or layout.pieces.has(cell.above()) { return none }
+  match try layout.at(cell) {
+    :ledge(_) => :ledge
+    :hollow(_) => :hollow
+    :cup(_) => none
+  }
+}
+
+// It knows its base, so that its count can't pass to another kind of piece in the same cell.
+data Spire { base: Base, count: Int } where 0 <= count < base.crumbles_at
+
+pub type Spires { standing: Map<Cell, Spire> }
+
+pub fn Spires.new() -> Spires { Spires { standing: Map() } }
+
+pub fn Spires.count(self, layout: Layout, cell: Cell) -> Int {
+  spire = @standing.get(cell) else return 0
+  if base_at(layout, cell) == spire.base { spire.count } else { 0 }
+}
+
+// A bare piece has no entry, so that two caves with the same counts are equal.
+fn Spires.put(edit self, cell: Cell, base: Base, count: Int) {
+  if count == 0 { _ = @standing.swap_remove(cell) } else { @standing[cell] = Spire { base, count } }
+}
+
+// Counts each of a tick's strikes, and returns one more for each spire that crumbles.
+pub fn Spires.grow(edit self, layout: Layout, strikes: [Strike]) -> List<Strike> {
+  if not layout.is_growing { return [] }
+  var crumbled = List<Strike>()
+  for strike in strikes {
+    base = base_at(layout, strike.cell) else continue
+    count = @count(layout, strike.cell) + 1
+    if count < base.crumbles_at {
+      @put(strike.cell, base, count)
+    } else {
+      @put(strike.cell, base, 0)
+      crumbled.push(Strike { cell: strike.cell, impact: :crumble })
+    }
+  }
+
+  crumbled
+}
+
+// Forgets each spire whose piece has gone, or now has another above it.
+pub fn Spires.fit(edit self, layout: Layout) {
+  @standing.retain((cell, spire) => base_at(layout, cell) == spire.base)
+}
