@@ -50,6 +50,7 @@ pub fn Grotto.tick(edit self) -> List<Strike> {
   claim @leaked == old @leaked + (if old @ticks % built.leak.ticks_apart == 0 { 1 } else { 0 })
   claim identical(@cave.layout, built) and @cave.floor.has_grown_from(old @cave.floor, built)
 
+  @water.meet_spires(@cave.layout, @cave.spires)
   strikes = @water.advance(@cave.layout, edit @cave.floor)
   crumbled = @cave.spires.grow(@cave.layout, strikes)
   if @ticks % @cave.layout.leak.ticks_apart == 0 {

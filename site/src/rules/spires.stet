@@ -2,7 +2,10 @@
 // Each goes by the cell of its piece, and stands in the cell above that.
 import ./cavern { Cell }
 import ./layout { Layout }
-import ./water { Strike }
+import ./water { Drop, Strike }
+
+// A low spire doesn't catch the water any sooner.
+pub type Height = low | half_row | whole_row
 
 // The counts at which a spire reaches each height.
 pub const half_row_at = 60
@@ -34,6 +37,24 @@ pub fn Spires.new() -> Spires { Spires { standing: Map() } }
 pub fn Spires.count(self, layout: Layout, cell: Cell) -> Int {
   spire = @standing.get(cell) else return 0
   if base_at(layout, cell) == spire.base { spire.count } else { 0 }
+}
+
+pub fn Spires.height(self, layout: Layout, cell: Cell) -> Height {
+  count = @count(layout, cell)
+  if count >= whole_row_at { :whole_row } else if count >= half_row_at { :half_row } else { :low }
+}
+
+// If a drop meets a tip on the coming tick, this returns it as one that's due at the piece. A drop
+// that a spire has risen past meets it at once.
+pub fn Spires.meet(self, layout: Layout, drop: Drop) -> Drop {
+  if drop.ticks_left <= 1 and @height(layout, drop.to.below()) == :whole_row {
+    // It has crossed open air, so it rings a hollow even if it last left one.
+    Drop { from: drop.to, to: drop.to.below(), source: :air, ticks_left: 1 }
+  } else if drop.ticks_left == 2 and @height(layout, drop.to) != :low {
+    Drop { ..drop, ticks_left: 1 }
+  } else {
+    drop
+  }
 }
 
 // A bare piece has no entry, so that two caves with the same counts are equal.

@@ -3,6 +3,7 @@ import ./cavern { Cavern, Cell }
 import ./floor { Floor, Height }
 import ./landing
 import ./layout { Layout, Mark, Slope }
+import ./spires { Spires }
 
 // Everything happens on a tick, which is what keeps the drips in time with each other.
 pub const ticks_per_row = 2
@@ -72,6 +73,11 @@ pub fn Water.drip(edit self) { @fall(Cell { column: 0, row: -1 }, :leak) }
 
 fn Water.fall(edit self, from: Cell, source: Source) {
   @falling.push(Drop { from, to: from.below(), source })
+}
+
+// This is done for all the drops before any lands, so those that land together meet one height.
+pub fn Water.meet_spires(edit self, layout: Layout, spires: Spires) {
+  @falling = @falling.map(drop => spires.meet(layout, drop))
 }
 
 // Moves every drop on by a tick, and returns what they struck.
