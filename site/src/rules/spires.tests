@@ -148,7 +148,6 @@ test "with growth off the tune holds, and it goes on from there once that's back
 }
 
 test "in the Music Box, some stalagmite rises or crumbles in every five minutes of an hour" {
-  set_time_limit(120s)
   layout = examples.layout_of(:music_box)
   var grotto = Grotto(Cave { layout }), changed_at = 0
   for tick in 0..36_000 {
