@@ -1,16 +1,10 @@
 // Undo and Redo. They go through what the player did, and leave what the water has done since.
 import extra/undo
-import ./floor { Floor }
 import ./grotto { Cave }
-import ./layout { Layout }
 
-// The cave between two changes. Its floor grew from `first_floor` to `last_floor`, so a change did
-// only what sets one version's last floor apart from the next one's first.
-data Version {
-  layout: Layout = Layout(),
-  first_floor: Floor = Floor(),
-  last_floor: Floor = Floor(),
-}
+// The cave between two changes. It grew from `first` to `last`, so a change did only what sets one
+// version's last cave apart from the next one's first.
+data Version { first: Cave = Cave {}, last: Cave = Cave {} }
 
 pub type History { others: undo.History<Version>, present: Version }
 
@@ -24,31 +18,32 @@ pub fn History.can_redo(self) -> Bool { @others.can_redo() }
 
 pub fn History.record(edit self, before: Cave, after: Cave) {
   if after == before { return }
-  @others.record(Version { ..@present, layout: before.layout, last_floor: before.floor })
-  @present = Version { layout: after.layout, first_floor: after.floor }
+  @others.record(Version { ..@present, last: before })
+  @present = Version { first: after }
 }
 
 // This returns none if there's nothing to undo.
-pub fn History.go_back(edit self, floor: Floor) -> Cave? {
+pub fn History.go_back(edit self, now: Cave) -> Cave? {
   if not @can_undo() { return none }
-  changed = replace(edit @present.first_floor, floor)
+  changed = replace(edit @present.first, now)
   @others.undo(edit @present)
-  cave = restored(@present.layout, floor, changed, @present.last_floor)
-  @present.last_floor = cave.floor
-  cave
+  @present.last = restored(now, changed, @present.last)
+  @present.last
 }
 
-pub fn History.go_forward(edit self, floor: Floor) -> Cave? {
+pub fn History.go_forward(edit self, now: Cave) -> Cave? {
   if not @can_redo() { return none }
-  undone = replace(edit @present.last_floor, floor)
+  undone = replace(edit @present.last, now)
   @others.redo(edit @present)
-  cave = restored(@present.layout, floor, undone, @present.first_floor)
-  @present.first_floor = cave.floor
-  cave
+  @present.first = restored(now, undone, @present.first)
+  @present.first
 }
 
-fn restored(layout: Layout, take floor: Floor, from: Floor, to: Floor) -> Cave {
-  floor.follow(from, to)
-  floor.fit(layout)
-  Cave { layout, floor }
+fn restored(take cave: Cave, from: Cave, to: Cave) -> Cave {
+  cave.layout = copy to.layout
+  cave.floor.follow(from.floor, to.floor)
+  cave.floor.fit(cave.layout)
+  cave.spires.follow(cave.layout, from.spires, to.spires)
+  cave.spires.fit(cave.layout)
+  cave
 }

@@ -1,25 +1,44 @@
-import ./helpers { at }
+import ./helpers { at, count_at, drip_on }
+import ./layout { Layout }
+import ./sketch { sketch }
 import ./tools
 
 // These are all at the foot of the leak's column, where pieces and the stalagmite meet.
 type Row = Int where 4 <= it <= 6
-type Step = set(Row) | chisel(Row) | start_over | grow(u8) | back | forward
 
+type Step =
+  | set(Row)
+  | chisel(Row)
+  | start_over
+  | grow(u8)
+  | back
+  | forward
+  | set_stone(Row)
+  | drag(Row, Row)
+  | strike(Row, u8)
+  | keep_a_ledge
+
+// As on the page, a step that's refused changes nothing.
 fn after(steps: [Step]) -> Cave {
   var cave = Cave {}, history = History()
   for step in steps {
     before = copy cave
     match step {
-      :set(row) => tools.tap(edit cave, at(0, row), :cup(2))
+      :set(row) => tools.tap(edit cave, at(0, row), :cup(2)) catch _ { continue }
       :chisel(row) => tools.chisel(edit cave, at(0, row))
       :start_over => cave = Cave {}
       :grow(drops) => for _ in 0..drops { cave.floor.deposit(cave.layout, 0) }
-      :back => cave = history.go_back(cave.floor) else continue
-      :forward => cave = history.go_forward(cave.floor) else continue
+      :back => cave = history.go_back(cave) else continue
+      :forward => cave = history.go_forward(cave) else continue
+      :set_stone(row) => tools.tap(edit cave, at(0, row), :hollow(4)) catch _ { continue }
+      :drag(from, to) => tools.drag(edit cave, at(0, from), at(0, to)) catch _ { continue }
+      :strike(row, drops) => drip_on(edit cave, at(0, row), drops)
+      :keep_a_ledge => cave = Cave { layout: sketch([".", ".", ".", ".", ".", "^"]) }
     }
 
-    if step is :set(_) | :chisel(_) | :start_over {
+    if step is not :grow(_) | :strike(_, _) | :back | :forward {
       cave.floor.fit(cave.layout)
+      cave.spires.fit(cave.layout)
       history.record(before, cave)
     }
   }
@@ -55,10 +74,46 @@ test "undoing everything and redoing it all loses nothing" (steps: List<Step>) {
   expect again.layout == first.layout
   expect again.floor.height(again.layout, 0) == first.floor.height(first.layout, 0)
   expect again.floor.progress(0) == first.floor.progress(0)
+  expect again.spires == first.spires
 }
 
 test "Undo goes back 200 changes, and no further" {
   (count, pieces_left) = each((200, 0), (201, 1))
   steps = List.filled(count, Step.set(4)) + List.filled(count, Step.back)
   expect after(steps).layout.pieces.size == pieces_left
+}
+
+// The steps begin with a stone in row 5, whose count is 130.
+fn count_after(steps: [Step]) -> Int {
+  start: List<Step> = [:set_stone(5), :strike(5, 130)]
+  count_at(after(start + steps), at(0, 5))
+}
+
+test "Undo brings back the count that a change took from a piece, and Redo takes it again" {
+  step = each(Step.chisel(4), Step.chisel(5), Step.set(4), Step.drag(5, 6), Step.start_over)
+  expect count_after([step]) == 0
+  expect count_after([step, :back]) == 130
+  expect count_after([step, :back, :strike(5, 5), :forward]) == 0
+}
+
+test "a piece keeps its count through a tap, a drag that goes nowhere, and a change below it" {
+  expect count_after([each(Step.set_stone(5), Step.drag(5, 5), Step.set(6), Step.chisel(6))]) == 130
+}
+
+test "a lost count doesn't come back when the pieces are put back by hand" {
+  expect count_after([:drag(5, 6), :drag(6, 5)]) == 0
+  expect count_after([:set(4), :chisel(4)]) == 0
+  expect count_after([:chisel(5), :set_stone(5)]) == 0
+}
+
+test "neither Undo nor Redo takes back a piece's growth, or its crumbling" {
+  expect count_after([:set_stone(5), :strike(5, 20), :back]) == 150
+  expect count_after([:set_stone(5), :strike(5, 110), :back]) == 10
+  expect count_after([:set_stone(5), :back, :strike(5, 110), :forward]) == 10
+  expect count_after([:chisel(4), :strike(5, 140), :back]) == 140
+}
+
+test "undoing a kept cave doesn't give a stone the count of a ledge that took its place" {
+  expect count_after([:keep_a_ledge, :strike(5, 160), :back]) == 130
+  expect count_after([:keep_a_ledge, :strike(5, 160), :back, :strike(5, 70), :forward]) == 160
 }

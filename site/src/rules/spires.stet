@@ -59,7 +59,7 @@ pub fn Spires.meet(self, layout: Layout, drop: Drop) -> Drop {
 
 // A bare piece has no entry, so that two caves with the same counts are equal.
 fn Spires.put(edit self, cell: Cell, base: Base, count: Int) {
-  if count == 0 { _ = @standing.swap_remove(cell) } else { @standing[cell] = Spire { base, count } }
+  if count == 0 { @chip(cell) } else { @standing[cell] = Spire { base, count } }
 }
 
 // Counts each of a tick's strikes, and returns one more for each spire that crumbles.
@@ -80,7 +80,20 @@ pub fn Spires.grow(edit self, layout: Layout, strikes: [Strike]) -> List<Strike>
   crumbled
 }
 
+pub fn Spires.chip(edit self, cell: Cell) { _ = @standing.swap_remove(cell) }
+
 // Forgets each spire whose piece has gone, or now has another above it.
 pub fn Spires.fit(edit self, layout: Layout) {
   @standing.retain((cell, spire) => base_at(layout, cell) == spire.base)
+}
+
+// For Undo and Redo, this takes in a change that turned other spires from `from` into `to`. As on
+// the floor, a count falls only if the change cut it down, and rises only if the change added to
+// it.
+pub fn Spires.follow(edit self, layout: Layout, from: Spires, to: Spires) {
+  for cell, _ in layout.pieces {
+    base = base_at(layout, cell) else continue
+    (own, earlier, later) = (@count(layout, cell), from.count(layout, cell), to.count(layout, cell))
+    if later < min(own, earlier) or later > max(own, earlier) { @put(cell, base, later) }
+  }
 }

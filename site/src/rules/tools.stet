@@ -130,5 +130,6 @@ pub fn chisel(edit cave: Cave, cell: Cell) {
     cave.floor.chip(cell.column)
   } else {
     cave.layout.remove(cell)
+    cave.spires.chip(cell.below())
   }
 }

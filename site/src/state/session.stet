@@ -61,11 +61,11 @@ pub fn toggle_growth() {
 }
 
 pub fn go_back() {
-  if @history.go_back(@floor) is some(cave) { adopt(cave) }
+  if @history.go_back(@current.cave) is some(cave) { adopt(cave) }
 }
 
 pub fn go_forward() {
-  if @history.go_forward(@floor) is some(cave) { adopt(cave) }
+  if @history.go_forward(@current.cave) is some(cave) { adopt(cave) }
 }
 
 fn adopt(cave: Cave) {
