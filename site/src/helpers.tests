@@ -1,4 +1,4 @@
-import test_tabs { BrowserTab, css, open_tab }
+import test_tabs { BrowserTab, css, open_tab, wait }
 import ./rules/cavern { Cavern }
 import ./rules/link
 import ./rules/sketch { sketch }
@@ -45,4 +45,21 @@ pub FakeSpeaker is Speaker {
   fn play_tick(edit self, sounds: [Sound], _gap: Duration) { @sounds.extend(sounds) }
 
   fn play_now(edit self, sound: Sound) { @sounds.push(sound) }
+}
+
+// A size 4 hollow in row 3 of the player's own cave, paused after this many rings. The cursor is on
+// its stalagmite.
+pub fn paused_after(rings: Int) -> BrowserTab {
+  tab = open_tab("/")
+  tab.set_frame_rate(1)
+  press_all(tab, "down enter up")
+  wait(800ms * rings + 150ms)
+  press_all(tab, "p")
+  tab
+}
+
+// The count of the stalagmite that's at the cursor.
+pub fn count_shown(tab: BrowserTab) -> Int {
+  rest = tab.texts(css(".readout"))[0].strip_prefix("A stalagmite of ") else return 0
+  rest.cut(' ').0.to_int() else panic("a count is a number")
 }

@@ -14,9 +14,13 @@ pub view Guide() {
 
 fn readout() -> Text {
   cell = hand.cursor else return reminder(hand.tool, session.layout.pieces.is_empty())
-  here = words.describe(Cave { layout: session.layout, floor: session.floor }, cell)
+  (layout, floor, spires) = (session.layout, session.floor, session.spires)
+  here = words.describe(Cave { layout, floor, spires }, cell)
   if hand.ghost is none { return here }
-  if session.floor.catches(session.layout, cell) { return "{here} A piece here would snap it off." }
+  if floor.catches(layout, cell) or spires.count(layout, cell.below()) > 0 {
+    return "{here} A piece here would snap it off."
+  }
+
   "If you set it here: {words.describe(Cave { layout: hand.preview }, cell)}"
 }
 

@@ -4,6 +4,7 @@ import ../rules/grotto { Cave }
 import ../rules/hollows
 import ../rules/layout { Layout }
 import ../rules/routes
+import ../rules/spires { Spires, base_at, half_row_at, whole_row_at }
 import ../rules/tuning { note_name }
 
 // Suggests the first thing that this cave hasn't got. A piece counts only if water reaches it.
@@ -19,13 +20,15 @@ pub fn suggestion(layout: Layout) -> Text {
     "Set one hollow against another, and they’ll join into a deeper voice."
   } else if layout.cavern == :nook {
     "Make the cavern larger, for more room and a longer echo."
+  } else if not layout.is_growing {
+    "The tune is holding still. Let it grow, and the rhythm will shift."
   } else {
     "Now let it run. The busiest drips grow stalagmites, and the rhythm shifts."
   }
 }
 
 pub fn describe(cave: Cave, cell: Cell) -> Text {
-  Cave { layout, floor, spires: _ } = cave
+  Cave { layout, floor, spires } = cave
   match layout.at(cell) {
     some(:hollow(_)) => describe_hollow(layout, cell)
     some(:ledge(:both)) => "A ledge that sheds left and right by turns."
@@ -33,6 +36,7 @@ pub fn describe(cave: Cave, cell: Cell) -> Text {
     some(:cup(mark)) => "A cup that tips on drop {mark}."
     none if floor.catches(layout, cell) =>
       "A stalagmite, {floor.height(layout, cell.column).with_noun("row", "rows")} tall."
+    none if spires.count(layout, cell.below()) > 0 => describe_spire(layout, spires, cell.below())
     none => "Open air."
   }
 }
@@ -41,4 +45,16 @@ fn describe_hollow(layout: Layout, cell: Cell) -> Text {
   (own, combined) = (hollows.size_at(layout, cell), hollows.combined_size(layout, cell))
   joined = if combined > own { ", joined into one of size {combined}," } else { "" }
   "A hollow of size {own}{joined} rings {note_name(hollows.note_at(layout, cell))}."
+}
+
+fn describe_spire(layout: Layout, spires: Spires, cell: Cell) -> Text {
+  base = base_at(layout, cell) else panic("a spire has a base")
+  next = match spires.height(layout, cell) {
+    :low => "reaches half a row at {half_row_at}"
+    :half_row => "reaches a whole row at {whole_row_at}"
+    :whole_row => "crumbles at {base.crumbles_at}"
+  }
+
+  condition = if layout.is_growing { "" } else { ", if you let it grow" }
+  "A stalagmite of {spires.count(layout, cell).with_noun("drop", "drops")}. It {next}{condition}."
 }

@@ -24,6 +24,7 @@ pub var current = Grotto(Cave { layout: @saved_layout.value, floor: @saved_floor
 // The water changes on every tick. Views that read only these aren't drawn again for that.
 pub live layout = @current.cave.layout
 pub live floor = @current.cave.floor
+pub live spires = @current.cave.spires
 
 var history = History()
 pub live can_undo = @history.can_undo()
