@@ -22,13 +22,14 @@ fn choose_example(tab: BrowserTab, title: Str) {
 
 test "nothing done on a visit touches the player's own cave" {
   tab = visiting_from_one_hollow()
-  saved = (tab.stored(:local, "layout"), tab.stored(:local, "floor"))
+  slots = ["layout", "floor", "spires"]
+  saved = slots.map(slot => tab.stored(:local, slot))
   tab.click("Start over")
   wait(6s)
   choose_example(tab, "The Music Box")
   tab.click("Leave")
   expect notes(tab).size == 8
-  expect (tab.stored(:local, "layout"), tab.stored(:local, "floor")) == saved
+  expect slots.map(slot => tab.stored(:local, slot)) == saved
   tab.click("Back to mine")
   expect notes(tab) == ["D5"]
   tab.click("Undo")

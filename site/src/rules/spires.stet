@@ -1,5 +1,6 @@
 // The stalagmites that grow on pieces. The code calls them spires, to tell them from the floor's.
 // Each goes by the cell of its piece, and stands in the cell above that.
+import json { Json }
 import ./cavern { Cell }
 import ./layout { Layout }
 import ./water { Drop, Strike }
@@ -17,6 +18,8 @@ pub table Base | crumbles_at: Int {
   hollow       | 230
 }
 
+Base is Json
+
 // This is none if no spire can grow on this cell.
 pub fn base_at(layout: Layout, cell: Cell) -> Base? {
   if cell.row <= 0 or layout.pieces.has(cell.above()) { return none }
@@ -29,8 +32,10 @@ pub fn base_at(layout: Layout, cell: Cell) -> Base? {
 
 // It knows its base, so that its count can't pass to another kind of piece in the same cell.
 data Spire { base: Base, count: Int } where 0 <= count < base.crumbles_at
+Spire is Json
 
 pub type Spires { standing: Map<Cell, Spire> }
+pub Spires is Json
 
 pub fn Spires.new() -> Spires { Spires { standing: Map() } }
 
@@ -82,6 +87,10 @@ pub fn Spires.grow(edit self, layout: Layout, strikes: [Strike]) -> List<Strike>
 
 pub fn Spires.chip(edit self, cell: Cell) { _ = @standing.swap_remove(cell) }
 
+pub fn Spires.fits(self, layout: Layout) -> Bool {
+  @standing.all((cell, spire) => base_at(layout, cell) == spire.base)
+}
+
 // Forgets each spire whose piece has gone, or now has another above it.
 pub fn Spires.fit(edit self, layout: Layout) {
   @standing.retain((cell, spire) => base_at(layout, cell) == spire.base)
@@ -95,5 +104,19 @@ pub fn Spires.follow(edit self, layout: Layout, from: Spires, to: Spires) {
     base = base_at(layout, cell) else continue
     (own, earlier, later) = (@count(layout, cell), from.count(layout, cell), to.count(layout, cell))
     if later < min(own, earlier) or later > max(own, earlier) { @put(cell, base, later) }
+  }
+}
+
+// These spires and another tab's were both `shared`, and each has gone on from there. Counts go
+// round, so the one that's kept is the one that has gone further, and not the larger. To be
+// chiseled is to go round to 0.
+pub fn Spires.merge(edit self, layout: Layout, shared: Spires, others: Spires) {
+  for cell, _ in layout.pieces {
+    base = base_at(layout, cell) else continue
+    (own, start, other) =
+      (@count(layout, cell), shared.count(layout, cell), others.count(layout, cell))
+    if (other - start).floor_mod(base.crumbles_at) > (own - start).floor_mod(base.crumbles_at) {
+      @put(cell, base, other)
+    }
   }
 }

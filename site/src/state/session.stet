@@ -5,21 +5,28 @@ import ../rules/floor { Floor }
 import ../rules/grotto { Cave, Grotto }
 import ../rules/history { History }
 import ../rules/layout { Layout, Refusal }
+import ../rules/spires { Spires }
 import ../rules/water { Strike }
 
-// The two are saved apart. Every open tab saves its stalagmites as they grow, and that mustn't
+// These are saved apart. Every open tab saves its stalagmites as they grow, and that mustn't
 // overwrite what was built in another.
 live saved_layout = storage.slot("layout", Layout(), on.outside_change: follow_layout())
 
 live saved_floor =
   storage.slot("floor", Floor(), shows_notice: false, on.outside_change: follow_floor())
 
-// The floor as it was last saved, by which this tab can tell what another has done to it.
+live saved_spires =
+  storage.slot("spires", Spires(), shows_notice: false, on.outside_change: follow_spires())
+
+// The stalagmites as they were last saved, by which this tab can tell what another has done to
+// them.
 var shared_floor = @saved_floor.value
+var shared_spires = read_spires()
 
 const ticks_between_saves = 50
 
-pub var current = Grotto(Cave { layout: @saved_layout.value, floor: @saved_floor.value })
+pub var current =
+  Grotto(Cave { layout: @saved_layout.value, floor: @shared_floor, spires: @shared_spires })
 
 // The water changes on every tick. Views that read only these aren't drawn again for that.
 pub live layout = @current.cave.layout
@@ -38,7 +45,7 @@ pub live visiting = @visit?.title
 
 pub fn tick() -> List<Strike> {
   strikes = @current.tick()
-  if @visit is none and @current.ticks % ticks_between_saves == 0 { save_floor() }
+  if @visit is none and @current.ticks % ticks_between_saves == 0 { save_stalagmites() }
   strikes
 }
 
@@ -73,13 +80,20 @@ fn adopt(cave: Cave) {
   @current.rebuild(cave)
   if @visit is none {
     @saved_layout.set(@layout)
-    save_floor()
+    save_stalagmites()
   }
 }
 
-fn save_floor() {
+// The slot refuses a count that's out of range, and this refuses one that has no piece to stand on.
+fn read_spires() -> Spires {
+  if @saved_spires.value.fits(@saved_layout.value) { @saved_spires.value } else { Spires() }
+}
+
+fn save_stalagmites() {
   @shared_floor = @floor
   @saved_floor.set(@floor)
+  @shared_spires = @spires
+  @saved_spires.set(@spires)
 }
 
 // Whether the player has changed a cave that they're only visiting.
@@ -115,7 +129,14 @@ fn follow_layout() {
 
 // The history goes, since Undo would erase the other tab's work.
 fn catch_up(edit home: Grotto, edit steps: History, built: Layout) {
-  home.rebuild(Cave { ..home.cave, layout: built })
+  if built.is_growing {
+    home.rebuild(Cave { ..home.cave, layout: built })
+  } else {
+    // The player is keeping the stage that the other tab had, so what's unsaved here mustn't move
+    // it.
+    home.rebuild(Cave { layout: built, floor: @shared_floor, spires: @shared_spires })
+  }
+
   steps = History()
 }
 
@@ -131,6 +152,21 @@ fn follow_floor() {
 fn regrow(edit home: Grotto, from: Floor, to: Floor) {
   var cave = copy home.cave
   cave.floor.follow(from, to)
+  home.rebuild(cave)
+}
+
+fn follow_spires() {
+  earlier = replace(edit @shared_spires, @saved_spires.value)
+  if edit @visit is some(away) {
+    merge_spires(edit away.home, earlier, @shared_spires)
+  } else {
+    merge_spires(edit @current, earlier, @shared_spires)
+  }
+}
+
+fn merge_spires(edit home: Grotto, from: Spires, to: Spires) {
+  var cave = copy home.cave
+  cave.spires.merge(cave.layout, from, to)
   home.rebuild(cave)
 }
 

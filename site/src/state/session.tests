@@ -1,6 +1,6 @@
 import json { Json }
 import test_tabs { BrowserTab, css, open_blank_tab, open_tab, role, wait }
-import ../helpers { FakeSpeaker, notes, press_all, tally }
+import ../helpers { FakeSpeaker, count_shown, notes, paused_after, press_all, tally }
 import ../sound/speaker { Speaker }
 
 with test_tabs, Speaker = FakeSpeaker {}
@@ -160,4 +160,168 @@ test "tabs that take turns grow one floor, even if one begins on a visit" {
     expected += drained(tab) - earlier
     expect all_lime(tab) == expected
   }
+}
+
+fn count_after_reload(tab: BrowserTab) -> Int {
+  tab.reload()
+  tab.set_frame_rate(1)
+  press_all(tab, "down up")
+  count_shown(tab)
+}
+
+fn patters() -> Int { Speaker.sounds.count(sound => sound.timbre == :patter) }
+
+test "a piece's count is saved every five seconds" {
+  expect count_after_reload(paused_after(8)) == 6
+}
+
+test "a stage that's kept outlasts a reload, and crumbles on time once it's let grow" {
+  set_time_limit(120s)
+  tab = paused_after(130)
+  press_all(tab, "g p")
+  (kept_floor, earlier) = (tab.stored(:local, "floor"), drained(tab))
+  wait(400s)
+  expect count_shown(tab) == 130 and drained(tab) == earlier + 500
+  expect tab.stored(:local, "floor") == kept_floor
+  expect count_after_reload(tab) == 130 and not tab.is_checked("Let it grow")
+
+  tab.click("Turn the sound on")
+  press_all(tab, "g escape down up")
+  wait(800ms * 99)
+  expect count_shown(tab) == 229 and patters() == 0
+  wait(800ms)
+  expect count_shown(tab) == 0 and patters() == 1
+}
+
+// Opens what the page saved before pieces had stalagmites, and then these, if there are any.
+fn opened_with(spires: Text?) -> BrowserTab {
+  tab = open_blank_tab()
+  pieces = [
+    `[{"column": 0, "row": 3}, {"hollow": 4}]`,
+    `[{"column": 2, "row": 0}, {"ledge": "both"}]`,
+    `[{"column": 2, "row": 2}, {"cup": 3}]`,
+    `[{"column": 2, "row": 3}, {"ledge": "both"}]`,
+    `[{"column": 2, "row": 5}, {"ledge": "both"}]`,
+  ].join(",")
+  tab.store(
+    :local,
+    "layout",
+    `{"cavern": "nook", "leak": "steady", "mineral": "moonstone", "pieces": [` + pieces + "]}",
+  )
+  tab.store(:local, "floor", `{"lime": [[0, 100]]}`)
+  if spires is some(text) { tab.store(:local, "spires", text) }
+  tab.visit("/")
+  press_all(tab, "down up")
+  tab
+}
+
+test "an old save keeps its pieces and its floor, with bare pieces and the switch on" {
+  tab = opened_with(none)
+  expect notes(tab) == ["D5"] and count_shown(tab) == 0 and tab.is_checked("Let it grow")
+  expect under_the_leak(tab) == "A stalagmite, 2 rows tall."
+}
+
+test "one impossible count refuses all that were saved with it, and leaves the rest of the cave" {
+  (column, row, base, count, is_possible) = each(
+    (2, 5, "ledge", 169, true),
+    (2, 5, "ledge", 170, false),
+    (2, 5, "ledge", -1, false),
+    (2, 5, "hollow", 200, false),
+    (2, 0, "ledge", 5, false),
+    (2, 2, "ledge", 5, false),
+    (2, 3, "ledge", 5, false),
+    (1, 3, "ledge", 5, false),
+  )
+  possible = `[{"column": 0, "row": 3}, {"base": "hollow", "count": 229}]`
+  other = json.fill(`[{"column": ?, "row": ?}, {"base": ?, "count": ?}]`, column, row, base, count)
+  tab = opened_with(`{"standing": [` + possible + "," + other + "]}")
+  expect count_shown(tab) == if is_possible { 229 } else { 0 }
+  expect notes(tab) == ["D5"] and under_the_leak(tab) == "A stalagmite, 2 rows tall."
+}
+
+// A second tab on the same cave, also paused, with its cursor on the stalagmite.
+fn paused_beside() -> BrowserTab {
+  tab = slow_tab()
+  press_all(tab, "p down up")
+  tab
+}
+
+test "another tab loses a count when it's taken away, and gets it back by Undo" {
+  first = paused_after(20)
+  second = paused_beside()
+  press_all(first, each("delete", "down delete up", "3 enter"))
+  expect count_shown(second) == 0
+  press_all(first, "ctrl+z")
+  expect count_shown(second) == 20
+}
+
+test "a running tab doesn't bring back a stalagmite that's chiseled off a piece" {
+  first = paused_after(70)
+  second = paused_beside()
+  press_all(second, "p")
+  wait(3s)
+  press_all(first, "delete")
+  wait(3s)
+  expect count_shown(second) == 4 and count_shown(first) == 3
+}
+
+test "in two running tabs, a count falls only when it crumbles, and that's never taken back" {
+  set_time_limit(120s)
+  saved = json.fill(
+    `{"standing": [[{"column": 0, "row": 3}, {"base": "hollow", "count": ?}]]}`,
+    each(219, 224),
+  )
+  tabs = [opened_with(saved), paused_beside()]
+  tabs[0].set_frame_rate(1)
+  wait(each(300ms, 4100ms))
+  press_all(tabs[1], "p")
+  var counts = tabs.map(count_shown), falls = [0, 0]
+  for _ in 0..75 {
+    wait(200ms)
+    for index, tab in tabs {
+      earlier = replace(edit counts[index], count_shown(tab))
+      if counts[index] < earlier { falls[index] += 1 }
+    }
+  }
+
+  expect falls == [1, 1] and counts.all(count => count < 60)
+}
+
+test "a crumbled stalagmite isn't raised again by a tab that's a few drops behind" {
+  behind =
+    opened_with(`{"standing": [[{"column": 0, "row": 3}, {"base": "hollow", "count": 226}]]}`)
+  ahead = paused_beside()
+  press_all(ahead, "p")
+  wait(1s)
+  press_all(behind, "p")
+  wait(3500ms)
+  expect count_shown(behind) == 227 and count_shown(ahead) == 1
+
+  // Each change saves its own tab's counts.
+  behind.click("Jade")
+  ahead.click("Amber")
+  expect count_after_reload(behind) == 1
+}
+
+test "the switch keeps the stage of its own tab, though another had grown further" {
+  // The last save was at 56, and the second tab starts from there.
+  first = paused_after(57)
+  second = paused_beside()
+  press_all(second, "p")
+  wait(4500ms)
+  expect count_shown(second) == 61
+  press_all(first, "g")
+  kept_floor = first.stored(:local, "floor")
+  wait(6s)
+  expect count_shown(first) == 57 and count_shown(second) == 57
+  expect first.stored(:local, "floor") == kept_floor
+}
+
+test "what grows on a piece during another tab's visit is waiting at home" {
+  away = helpers.showing([])
+  away.set_frame_rate(1)
+  _ = paused_after(8)
+  away.click("Back to mine")
+  press_all(away, "down up")
+  expect count_shown(away) == 6
 }
