@@ -1,12 +1,16 @@
 import test_tabs { BrowserTab, css, open_tab, wait }
 import ./rules/cavern { Cavern }
+import ./rules/grotto { Cave }
 import ./rules/link
 import ./rules/sketch { sketch }
 import ./sound/score { Sound }
 import ./sound/speaker { Speaker }
 
 // Opens the page on a visit to this sketch.
-pub fn showing(lines: [Str]) -> BrowserTab { open_tab("/?cave={link.encode(sketch(lines))}") }
+pub fn showing(lines: [Str]) -> BrowserTab {
+  cave = Cave { layout: sketch(lines) }
+  open_tab("/?cave={link.encode(cave)}")
+}
 
 // Falling, held, drained and the total.
 pub fn tally(tab: BrowserTab) -> List<Text> { tab.texts(css(".tally dd")) }

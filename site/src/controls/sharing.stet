@@ -12,7 +12,8 @@ pub view ShareButton() {
 }
 
 fn copy_link() {
-  address = "{window.location.origin}{window.location.pathname}?cave={link.encode(session.layout)}"
+  word = link.encode(session.current.cave)
+  address = "{window.location.origin}{window.location.pathname}?cave={word}"
   if await Clipboard.write(address) {
     toasts.show("The link is copied.")
   } else {

@@ -4,6 +4,7 @@ import router
 import widgets/dialog
 import widgets/menus
 import ../rules/examples { Example }
+import ../rules/grotto { Cave }
 import ../state/audio
 import ../state/session
 
@@ -23,7 +24,7 @@ action visit(example: Example) {
   skip if running
 
   if not await may_leave() { return }
-  session.start_visit(example.title, examples.layout_of(example))
+  session.start_visit(example.title, Cave { layout: examples.layout_of(example) })
   audio.wake()
 
   // On a phone, the menu is a long way below the cave.

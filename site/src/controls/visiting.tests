@@ -83,3 +83,15 @@ test "the browser asks before a reload just if a visited cave has been changed" 
   tab.reload()
   expect tab.browser_messages().size == count
 }
+
+test "growing and crumbling don't make a visit ask before it's left" {
+  set_time_limit(120s)
+  tab = visiting_from_one_hollow()
+  choose_example(tab, "The Music Box")
+  tab.hide()
+  wait(210s)
+  tab.show()
+  expect Speaker.sounds.any(sound => sound.timbre == :patter)
+  tab.click("Back to mine")
+  expect notes(tab) == ["D5"]
+}

@@ -10,7 +10,7 @@ pub type Height = Int where 0 <= it <= 4
 // first comes within a minute and the cave is still changing half an hour later.
 const lime_for_height = [0, 30, 100, 300, 800]
 
-type Lime = Int where 0 <= it <= 800
+pub type Lime = Int where 0 <= it <= 800
 
 // The lime in each column.
 pub type Floor { lime: Map<Int, Lime> }
@@ -18,7 +18,7 @@ pub Floor is Json
 
 pub fn Floor.new() -> Floor { Floor { lime: Map() } }
 
-fn Floor.lime_in(self, column: Int) -> Lime { @lime.get(column) else 0 }
+pub fn Floor.lime_in(self, column: Int) -> Lime { @lime.get(column) else 0 }
 
 fn height_for(lime: Lime) -> Height {
   for height in reverse 1..lime_for_height.size {
@@ -127,6 +127,13 @@ spec fn room_for_lime(layout: Layout, column: Int) -> Int {
 
 pub spec fn Floor.has_grown_from(self, earlier: Floor, layout: Layout) -> Bool {
   every column: Int { @height(layout, column) >= earlier.height(layout, column) }
+}
+
+// This returns false if no stalagmite in this column could have that much lime.
+pub fn Floor.set(edit self, layout: Layout, column: Int, lime: Int) -> Bool {
+  if lime < 0 or lime > most_lime(layout, column) { return false }
+  if lime == 0 { @chip(column) } else { @lime[column] = lime }
+  true
 }
 
 pub fn Floor.chip(edit self, column: Int) { _ = @lime.swap_remove(column) }

@@ -85,6 +85,14 @@ pub fn Spires.grow(edit self, layout: Layout, strikes: [Strike]) -> List<Strike>
   crumbled
 }
 
+// This returns false if the count is impossible at this cell.
+pub fn Spires.set(edit self, layout: Layout, cell: Cell, count: Int) -> Bool {
+  base = base_at(layout, cell) else return count == 0
+  if count < 0 or count >= base.crumbles_at { return false }
+  @put(cell, base, count)
+  true
+}
+
 pub fn Spires.chip(edit self, cell: Cell) { _ = @standing.swap_remove(cell) }
 
 pub fn Spires.fits(self, layout: Layout) -> Bool {

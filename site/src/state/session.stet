@@ -99,10 +99,10 @@ fn save_stalagmites() {
 // Whether the player has changed a cave that they're only visiting.
 pub fn has_unkept_work() -> Bool { @visit is not none and @can_undo }
 
-pub fn start_visit(title: Str, visited: Layout) {
+pub fn start_visit(title: Str, visited: Cave) {
   go_home()
   @visit = Visit { title, home: @current, home_history: @history }
-  @current = Grotto(Cave { layout: visited })
+  @current = Grotto(visited)
   @history = History()
 }
 
