@@ -1,5 +1,5 @@
 import test_tabs { BrowserTab, css, open_tab, wait }
-import ./rules/cavern { Cavern }
+import ./rules/cavern { Cavern, Cell }
 import ./rules/grotto { Cave }
 import ./rules/link
 import ./rules/sketch { sketch }
@@ -66,4 +66,11 @@ pub fn paused_after(rings: Int) -> BrowserTab {
 pub fn count_shown(tab: BrowserTab) -> Int {
   rest = tab.texts(css(".readout"))[0].strip_prefix("A stalagmite of ") else return 0
   rest.cut(' ').0.to_int() else panic("a count is a number")
+}
+
+// Opens the page on a visit to this sketch, with a stalagmite on the piece at this cell.
+pub fn showing_grown(lines: [Str], column: Int, row: Int, count: Int) -> BrowserTab {
+  var cave = Cave { layout: sketch(lines) }
+  expect cave.spires.set(cave.layout, Cell { column, row }, count)
+  open_tab("/?cave={link.encode(cave)}")
 }

@@ -1,5 +1,5 @@
 import test_tabs { BrowserTab, css, wait }
-import ../helpers { showing }
+import ../helpers { showing, showing_grown }
 
 with test_tabs
 
@@ -32,4 +32,22 @@ test "only the hollow that's struck lights up, and only the pool ripples" {
   expect tab.count(css(`[transform="translate(0 50)"] > .wave`)) == 1
   wait(1400ms)
   expect tab.count(css(`[transform="translate(0 720)"] > .ripple`)) == 2
+}
+
+test "a drop comes down onto a stalagmite's tip, and splashes there" {
+  // The stone's own top is at 120, where a drop would land at 0.5 s.
+  (count, tip, lands_at) = each((30, 95, 500ms), (60, 70, 400ms), (90, 45, 400ms), (229, 20, 300ms))
+  tab = showing_grown([".", "d"], 0, 1, count)
+  wait(lands_at - 1ms)
+  expect F64(tip) - 13.0 < drop_place(tab).1 <= F64(tip) and tab.count(css(".spray")) == 0
+  wait(2ms)
+  expect tab.count(css(`[transform="translate(0 ` + "{tip}" + `)"] > .spray`)) == 1
+}
+
+test "a drop off a ledge in the row above reaches the tip in its one tick" {
+  tab = showing_grown([">", "..d"], 1, 1, 120)
+  wait(399ms)
+  expect drop_place(tab).0 > 80.0
+  wait(2ms)
+  expect tab.count(css(`[transform="translate(100 20)"] > .spray`)) == 1
 }

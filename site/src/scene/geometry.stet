@@ -1,5 +1,6 @@
 // Where things are in the picture, in which a cell is 100 units across.
 import ../rules/cavern { Cavern, Cell }
+import ../rules/spires { whole_row_at }
 import ../rules/water { Drop, ticks_per_row }
 
 pub const cell_size = 100.0
@@ -17,8 +18,14 @@ pub fn center_of(cell: Cell) -> Point {
   Point { x: F64(cell.column) * cell_size, y: (F64(cell.row) + 0.5) * cell_size }
 }
 
-pub fn landing_of(cell: Cell) -> Point {
-  Point { x: F64(cell.column) * cell_size, y: F64(cell.row) * cell_size + landing_depth }
+// `lift` is how far a spire raises that place.
+pub fn landing_of(cell: Cell, lift: F64 = 0.0) -> Point {
+  Point { x: F64(cell.column) * cell_size, y: F64(cell.row) * cell_size + landing_depth - lift }
+}
+
+// A spire is drawn a little taller for each drop, until it's a whole row.
+pub fn spire_height(count: Int) -> F64 {
+  cell_size * F64(min(count, whole_row_at)) / F64(whole_row_at)
 }
 
 pub fn water_line(cavern: Cavern) -> F64 { landing_of(Cell { column: 0, row: cavern.rows }).y }
@@ -57,8 +64,8 @@ pub fn progress_of(drop: Drop, phase: F64) -> F64 {
   1.0 - (F64(drop.ticks_left) - phase) / F64(ticks_per_row)
 }
 
-pub fn position_of(drop: Drop, progress: F64) -> Point {
-  (from, to) = (landing_of(drop.from), landing_of(drop.to))
+pub fn position_of(drop: Drop, progress: F64, from_lift: F64 = 0.0, to_lift: F64 = 0.0) -> Point {
+  (from, to) = (landing_of(drop.from, lift: from_lift), landing_of(drop.to, lift: to_lift))
   gathering_speed = progress * progress
   match drop.source {
     :air | :hollow => Point { x: to.x, y: mix(from.y, to.y, progress) }

@@ -8,7 +8,7 @@ import ./backdrop { Backdrop }
 import ./built { Hollows, LedgesAndCups }
 import ./drops { Bead, Drops, Splashes }
 import ./geometry { Point, cell_under, frame_of }
-import ./stalagmites { Stalagmites }
+import ./stalagmites { Spires, Stalagmites }
 
 const main_button = 0
 const right_button = 2
@@ -38,6 +38,7 @@ pub view Scene() {
       <CellMarks cavern={@cavern}/>
       <Routes/>
       <Stalagmites/>
+      <Spires/>
       <Bead/>
       <Drops/>
       <Hollows/>

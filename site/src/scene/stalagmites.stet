@@ -1,6 +1,7 @@
-// The stalagmites that stand in the pool.
+// The stalagmites that stand in the pool, and those on the pieces.
+import ../rules/cavern { Cell }
 import ../state/session
-import ./geometry { Point, cell_size, water_line }
+import ./geometry { Point, cell_size, landing_of, mix, scatter, spire_height, water_line }
 import ./rock
 
 pub view Stalagmites() {
@@ -33,7 +34,47 @@ view Stalagmite(rows: Int, progress: F64, seed: Int) {
     opacity={min(F64(rows) + progress, 1.0)}
   />
   <g class="stalagmite" style.--girth={girth} style.--height={height / cell_size}>
-    <path class="lime" d={rock.spike(Point { x: 0.0, y: 0.0 }, -cell_size, 50.0, seed)}/>
-    <path class="sheen" d={rock.spike(Point { x: -1.5, y: 0.0 }, -cell_size, 19.0, seed + 30)}/>
+    <Spike seed={seed}/>
+  </g>
+}
+
+view Spike(seed: Int) {
+  <path class="lime" d={rock.spike(Point { x: 0.0, y: 0.0 }, -cell_size, 50.0, seed)}/>
+  <path class="sheen" d={rock.spike(Point { x: -1.5, y: 0.0 }, -cell_size, 19.0, seed + 30)}/>
+}
+
+pub view Spires() {
+  for cell, _ in session.layout.pieces key landing_of(cell).pair() {
+    count = session.spires.count(session.layout, cell)
+    if count > 0 { <Spire cell={cell} count={count}/> }
+  }
+}
+
+// Its root is hidden behind its piece. Once it's a whole row, it only thickens.
+view Spire(cell: Cell, count: Int) {
+  height = root_depth + spire_height(count)
+  girth = 0.36 + F64(count) / 1100.0
+
+  <g transform="translate({landing_of(cell, lift: -root_depth).pair()})">
+    <g class="spire" style.--girth={girth} style.--height={height / cell_size}>
+      <Spike seed={cell.column + 15 * cell.row}/>
+    </g>
+  </g>
+}
+
+// What's left of the spire that stood on this cell.
+pub view Dust(cell: Cell) {
+  <g class="dust" transform="translate({landing_of(cell).pair()})">
+    for index in 0..18 {
+      up = F64(index) / 18.0
+      across = (scatter(1, index) - 0.5) * mix(40.0, 8.0, up)
+      <circle
+        cx={across}
+        cy={-up * cell_size}
+        r={mix(2.0, 5.0, scatter(2, index))}
+        style.--drift={2.0 * across}
+        style.--fall={15.0 + 70.0 * up}
+      />
+    }
   </g>
 }

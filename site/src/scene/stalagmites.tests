@@ -1,5 +1,5 @@
 import test_tabs { css, open_tab, wait }
-import ../helpers { showing, tap }
+import ../helpers { notes, showing, showing_grown, tap }
 
 with test_tabs
 
@@ -27,4 +27,29 @@ test "a stalagmite begins under its own drip" {
   wait(2s)
   expect tab.count(css(".stalagmite")) == 1
   expect tab.count(css(`[transform^="translate(100 "] > .stalagmite`)) == 1
+}
+
+test "a piece's stalagmite is drawn taller as it grows, clear of the note, until it's chiseled" {
+  (count, rows) = each((30, 0.25), (60, 0.5), (90, 0.75), (120, 1.0), (220, 1.0))
+  tab = showing_grown([".", "a....", "d"], 0, 2, count)
+  tab.click("Pause")
+  note = tab.bounding_box(css(".note", text: "D5"))
+  row_height = note.y - tab.bounding_box(css(".note", text: "A5")).y
+  spire = tab.bounding_box(css(".spire"))
+
+  // Its root is 0.14 of a row deep.
+  expect (spire.height / row_height - 0.14).is_near(rows, 0.01) and not spire.overlaps(note)
+  tab.click("Chisel")
+  tap(tab, 0, 1)
+  expect tab.count(css(".spire")) == 0 and notes(tab) == ["A5", "D5"]
+}
+
+test "a stalagmite crumbles into dust, which settles" {
+  tab = showing_grown([".", "^"], 0, 1, 169)
+  expect tab.count(css(".spire")) == 1 and tab.count(css(".dust")) == 0
+  wait(350ms)
+  expect tab.count(css(".spire")) == 0
+  expect tab.attribute(css(".dust"), "transform") == "translate(0 120)"
+  wait(2s)
+  expect tab.count(css(".spire")) == 1 and tab.count(css(".dust")) == 0
 }

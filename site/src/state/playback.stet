@@ -1,4 +1,5 @@
 // Keeps the cave's time.
+import ../rules/spires { Spires }
 import ../rules/water { Strike }
 import ./audio
 import ./session
@@ -8,7 +9,8 @@ pub const tick_length = 100ms
 // A strike's ripples and glow have faded by then.
 const ticks_to_fade = 18
 
-pub data RecentStrike { key id: Int, strike: Strike, age: Int = 0 }
+// `count_before` is that of the spire which the drop met.
+pub data RecentStrike { key id: Int, strike: Strike, count_before: Int, age: Int = 0 }
 
 pub var is_paused = false
 pub var recent: List<RecentStrike> = []
@@ -38,9 +40,10 @@ task keep_time {
     // A short delay is made up. After a long one, as when a laptop wakes, the cave doesn't hurry.
     now = Clock.monotonic()
     @last_tick_at = if now - due > tick_length { now } else { due }
+    spires_before = copy session.spires
     strikes = session.tick()
     audio.play_tick(strikes, tick_length)
-    remember(strikes)
+    remember(strikes, spires_before)
   }
 }
 
@@ -53,11 +56,12 @@ task follow_frames {
   }
 }
 
-fn remember(strikes: [Strike]) {
+fn remember(strikes: [Strike], spires_before: Spires) {
   for edit earlier in @recent { earlier.age += 1 }
   @recent.retain(earlier => earlier.age < ticks_to_fade)
   for strike in strikes {
     @strike_count += 1
-    @recent.push(RecentStrike { id: @strike_count, strike })
+    count_before = spires_before.count(session.layout, strike.cell)
+    @recent.push(RecentStrike { id: @strike_count, strike, count_before })
   }
 }
