@@ -18,6 +18,7 @@ pub view Help() {
           <p>
             "Tap an empty place to set a piece down. Tap a piece to change it, drag it to move it, or right-click it to remove it."
           </p>
+          <Keeping/>
           <p>
             "With a keyboard, Tab to the cave. The arrows aim, Enter taps, Delete removes, and Shift with an arrow carries a piece."
           </p>
@@ -43,8 +44,25 @@ view Rules() {
       " tip on exactly the number marked on them, and pour a quick run. Two with different numbers drift in and out of step."
     </p>
     <p>
-      <b>"Stalagmites"</b>
-      " rise where 30 drops have landed, and go on growing. They catch the water sooner, and chime where the pool would plink."
+      <b>"Stalagmites on the floor"</b>
+      " rise where 30 drops have landed, go on growing, and never crumble. They catch the water sooner, and chime where the pool would plink."
+    </p>
+    <p>
+      <b>"Stalagmites on pieces"</b>
+      " shift the tune. Each ledge or stone with an empty place above it counts the drops that strike it. Cups and the top row don’t. At 60 drops it has half a row, and at 120 a whole one. That crumbles on a ledge’s 170th drop or a stone’s 230th, and starts again."
+    </p>
+    <p>
+      "A drop that meets the tip strikes the piece at once, so all that’s below comes earlier too: by 0.1 s for half a row, and 0.2 s for a whole one. Off a ledge in the row above, it’s 0.1 s for either."
     </p>
   </div>
+}
+
+view Keeping() {
+  <p>
+    "Point at a piece’s stalagmite to see its count, or chisel it back to 0. Tapping the piece keeps the count. Moving or removing it loses the count, and so does setting a piece above it. Undo brings it back."
+  </p>
+  <p>
+    <b>"Let it grow"</b>
+    " can be switched off to keep a stage that you like. The water plays on, and nothing grows or crumbles. The switch and every stalagmite are saved with your cave, and go into a copied link."
+  </p>
 }

@@ -65,6 +65,7 @@ test "the help opens and closes" {
   tab = open_tab("/")
   tab.click("How it works")
   expect tab.is_visible("Pause or play")
+  expect tab.is_visible("Stalagmites on pieces") and tab.is_visible("Let it grow, or not")
   tab.press("escape")
   expect not tab.is_visible("Pause or play")
 }
