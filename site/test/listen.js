@@ -273,3 +273,31 @@ tests["nothing that's done while the sound is stopped makes it come back louder"
     expectWithin(`after ${name}`, peak(clip(sound, at, 2.5)) / peak(clip(sound, 0, 8)), 0.5, 2);
   }
 };
+
+// Gives the ledge in row 3 under the leak this count, as if another tab had saved it.
+async function growLedge(count) {
+  const standing = [[{ column: 0, row: 3 }, { base: "ledge", count }]];
+  const [key, newValue] = ["spires", JSON.stringify({ standing })];
+  localStorage.setItem(key, newValue);
+  window.dispatchEvent(new StorageEvent("storage", { key, newValue, storageArea: localStorage }));
+  await drawn();
+}
+
+tests["a stalagmite crumbles with a patter that's softer than a ring"] = async () => {
+  let rung;
+  const sound = await record(6, async (wait) => {
+    await click("Slower leak");
+    await click("Slower leak");
+    await press("ArrowDown 2 Enter");
+    await growLedge(169);
+    await wait(4);
+    await click("Pause");
+    await press("ArrowDown 1 Enter");
+    rung = secondsPlayed;
+  });
+
+  // The first drop is heard to crumble it by 0.8 s, and the second to strike the bare ledge by 3.0 s.
+  const [patter, echo, ring] = [0.84, 3.04, rung].map((at) => peak(clip(sound, at, 0.5)));
+  expectWithin("the patter, beside a ledge's echo", patter / echo, 2, 20);
+  expectWithin("the crumbling, beside a ring", peak(clip(sound, 0.7, 0.7)) / ring, 0.1, 0.7);
+};
