@@ -21,6 +21,8 @@ pub type Grotto {
   claim @water.fits(@cave.layout)
   // No drop falls through a wall or the floor.
   claim @water.is_in(@cave.layout.cavern)
+  // No count is kept for a piece that has gone or been covered, so none can come back by itself.
+  claim @cave.spires.fits(@cave.layout)
 
 pub fn Grotto.new(take cave: Cave) -> Grotto {
   cave.floor.fit(cave.layout)
@@ -29,10 +31,14 @@ pub fn Grotto.new(take cave: Cave) -> Grotto {
 }
 
 pub fn Grotto.tick(edit self) -> List<Strike> {
-  spec drops = old @water.falling
   spec built = old @cave.layout
+
+  // Every drop meets the spires as they were before the tick.
+  spec drops = (old @water.falling).map(drop => (old @cave.spires).meet(built, drop))
+  spec landings = result.filter(strike => strike.impact != :crumble)
+  spec crumbles = result.filter(strike => strike.impact == :crumble)
   claim landing.every_drop_moves_on(drops, @water, built, @cave.floor)
-  claim landing.cups_count_each_drop(drops, old @water, @water, built, result)
+  claim landing.cups_count_each_drop(drops, old @water, @water, built, landings)
   claim landing.only_the_floor_drains(
     drops,
     @water.drained - old @water.drained,
@@ -40,10 +46,14 @@ pub fn Grotto.tick(edit self) -> List<Strike> {
     old @cave.floor,
     @cave.floor,
   )
-  claim landing.every_landing_strikes(drops, @water.drained - old @water.drained, built, result)
-  claim every strike in result { landing.suits_its_cell(strike.impact, strike.cell, built) }
-  claim landing.stalagmites_count_each_drop(drops, old @cave.floor, @cave.floor, built, result)
-  claim landing.only_a_tip_pours(old @water, @water, result)
+  claim landing.every_landing_strikes(drops, @water.drained - old @water.drained, built, landings)
+  claim every strike in landings { landing.suits_its_cell(strike.impact, strike.cell, built) }
+  claim landing.stalagmites_count_each_drop(drops, old @cave.floor, @cave.floor, built, landings)
+  claim landing.only_a_tip_pours(old @water, @water, landings)
+  claim @cave.spires.has_counted(old @cave.spires, built, landings, crumbles)
+
+  // With growth switched off, no drop changes any stalagmite.
+  claim if not built.is_growing { identical(@cave, old @cave) }
 
   // Time passes, the leak drips on its beat, and the water never takes away any stone.
   claim @ticks == old @ticks + 1
@@ -59,6 +69,11 @@ pub fn Grotto.tick(edit self) -> List<Strike> {
   }
 
   @ticks += 1
+  proof filter_join(strikes, crumbled, strike => strike.impact != :crumble)
+  proof filter_join(strikes, crumbled, strike => strike.impact == :crumble)
+  prove every strike in strikes { strike.impact != :crumble }
+  prove (strikes + crumbled).filter(strike => strike.impact != :crumble) == strikes
+  prove (strikes + crumbled).filter(strike => strike.impact == :crumble) == crumbled
   strikes + crumbled
 }
 
@@ -82,6 +97,10 @@ pub fn Grotto.rebuild(edit self, take cave: Cave) {
   // No stalagmite is snapped off any lower than it has to be.
   claim every column: Int {
     @cave.floor.height(built, column) == (old cave.floor).height(built, column)
+  }
+
+  claim every cell: Cell {
+    @cave.spires.count(built, cell) == (old cave.spires).count(built, cell)
   }
 
   // Only a drop can tip a cup.

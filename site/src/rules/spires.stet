@@ -22,6 +22,11 @@ Base is Json
 
 // This is none if no spire can grow on this cell.
 pub fn base_at(layout: Layout, cell: Cell) -> Base? {
+  spec is_open = cell.row > 0
+    and every other, _ in layout.pieces { other.column != cell.column or other.row != cell.row - 1 }
+  claim (result == :ledge) == (is_open and layout.at(cell) is some(:ledge(_)))
+  claim (result == :hollow) == (is_open and layout.at(cell) is some(:hollow(_)))
+
   if cell.row <= 0 or layout.pieces.has(cell.above()) { return none }
   match try layout.at(cell) {
     :ledge(_) => :ledge
@@ -40,11 +45,21 @@ pub Spires is Json
 pub fn Spires.new() -> Spires { Spires { standing: Map() } }
 
 pub fn Spires.count(self, layout: Layout, cell: Cell) -> Int {
+  // A spire never hangs in the air, reaches into the roof or shares a cell with a piece.
+  claim if result != 0 {
+    layout.pieces.has(cell)
+      and layout.cavern.has(cell.above())
+      and not layout.pieces.has(cell.above())
+  }
+
   spire = @standing.get(cell) else return 0
   if base_at(layout, cell) == spire.base { spire.count } else { 0 }
 }
 
 pub fn Spires.height(self, layout: Layout, cell: Cell) -> Height {
+  claim (result == :half_row) == (60 <= @count(layout, cell) < 120)
+  claim (result == :whole_row) == (@count(layout, cell) >= 120)
+
   count = @count(layout, cell)
   if count >= whole_row_at { :whole_row } else if count >= half_row_at { :half_row } else { :low }
 }
@@ -52,6 +67,22 @@ pub fn Spires.height(self, layout: Layout, cell: Cell) -> Height {
 // If a drop meets a tip on the coming tick, this returns it as one that's due at the piece. A drop
 // that a spire has risen past meets it at once.
 pub fn Spires.meet(self, layout: Layout, drop: Drop) -> Drop {
+  // A whole row saves a drop the two ticks of its last row. Once it's in that row, either height
+  // saves one.
+  claim (result.to != drop.to) == (drop.ticks_left <= 1 and @count(layout, drop.to.below()) >= 120)
+  claim if result.to == drop.to {
+    is_caught = drop.ticks_left == 2 and @count(layout, drop.to) >= 60
+    result == if is_caught { Drop { ..drop, ticks_left: 1 } } else { drop }
+  }
+
+  // No drop is sent aside, past a piece, or into a hollow without ringing it.
+  claim if result.to != drop.to {
+    result.to == drop.to.below()
+      and layout.at(drop.to) is none
+      and result.source == :air
+      and result.ticks_left == 1
+  }
+
   if drop.ticks_left <= 1 and @height(layout, drop.to.below()) == :whole_row {
     // It has crossed open air, so it rings a hollow even if it last left one.
     Drop { from: drop.to, to: drop.to.below(), source: :air, ticks_left: 1 }
@@ -69,9 +100,16 @@ fn Spires.put(edit self, cell: Cell, base: Base, count: Int) {
 
 // Counts each of a tick's strikes, and returns one more for each spire that crumbles.
 pub fn Spires.grow(edit self, layout: Layout, strikes: [Strike]) -> List<Strike> {
+  claim @has_counted(old self, layout, strikes, result)
+  claim every strike in result { strike.impact == :crumble }
+  claim if (old self).fits(layout) { @fits(layout) }
+  claim if not layout.is_growing { identical(self, old self) }
+
   if not layout.is_growing { return [] }
   var crumbled = List<Strike>()
-  for strike in strikes {
+  for index, strike in strikes {
+    invariant @has_counted(old self, layout, strikes[..index], crumbled)
+
     base = base_at(layout, strike.cell) else continue
     count = @count(layout, strike.cell) + 1
     if count < base.crumbles_at {
@@ -83,6 +121,27 @@ pub fn Spires.grow(edit self, layout: Layout, strikes: [Strike]) -> List<Strike>
   }
 
   crumbled
+}
+
+// Each strike is either in its piece's count, or among the 170 or 230 of a spire that has crumbled.
+pub spec fn Spires.has_counted(
+  self,
+  earlier: Spires,
+  layout: Layout,
+  strikes: [Strike],
+  crumbled: [Strike],
+) -> Bool {
+  every cell: Cell {
+    can_grow = layout.is_growing and base_at(layout, cell) is not none
+    gained = if can_grow { strikes.count(strike => strike.cell == cell) } else { 0 }
+    crumbles = crumbled.count(strike => strike.cell == cell)
+    (count, total) = (@count(layout, cell), earlier.count(layout, cell) + gained)
+    if layout.at(cell) is some(:ledge(_)) {
+      0 <= count < 170 and count + 170 * crumbles == total
+    } else {
+      0 <= count < 230 and count + 230 * crumbles == total
+    }
+  }
 }
 
 // This returns false if the count is impossible at this cell.
@@ -101,6 +160,9 @@ pub fn Spires.fits(self, layout: Layout) -> Bool {
 
 // Forgets each spire whose piece has gone, or now has another above it.
 pub fn Spires.fit(edit self, layout: Layout) {
+  claim @fits(layout)
+  claim every cell: Cell { @count(layout, cell) == (old self).count(layout, cell) }
+
   @standing.retain((cell, spire) => base_at(layout, cell) == spire.base)
 }
 

@@ -57,6 +57,9 @@ pub fn tap(edit cave: Cave, cell: Cell, in_hand: Piece?) {
     if in_hand is not none { note_at(cave.layout, other) <= note_at(before, other) }
   }
 
+  // A piece keeps its count through a change of form.
+  claim loses_counts(old cave, cave, cell.below(), if in_hand is none { some(cell) } else { none })
+
   match (in_hand, cave.layout.at(cell)) {
     (some(piece), none) => cave.layout.set(cell, piece)
     (some(_), some(there)) => cave.layout.set(cell, next_form(there))
@@ -96,6 +99,10 @@ pub fn drag(edit cave: Cave, from: Cell, to: Cell) {
     note_at(cave.layout, to) <= note_at(before, from)
   }
 
+  claim if succeeds {
+    loses_counts(old cave, cave, to.below(), if to != from { some(from) } else { none })
+  }
+
   cave.layout.move(from, to)
   prove every other, _ in before.pieces {
     if not body_at(before, other).has(from) {
@@ -126,10 +133,28 @@ pub fn chisel(edit cave: Cave, cell: Cell) {
     cave.floor.height(before.layout, column) == left
   }
 
+  claim loses_counts(before, cave, cell.below(), cell)
+
   if cave.floor.catches(cave.layout, cell) {
     cave.floor.chip(cell.column)
   } else {
     cave.layout.remove(cell)
     cave.spires.chip(cell.below())
+  }
+}
+
+// The piece under a tool loses its count, and so does one that's taken away. No other count
+// changes.
+spec fn loses_counts(before: Cave, after: Cave, under: Cell, taken: Cell?) -> Bool {
+  if before.spires.fits(before.layout) {
+    every cell: Cell {
+      left = if cell == under or cell == taken {
+        0
+      } else {
+        before.spires.count(before.layout, cell)
+      }
+
+      after.spires.count(after.layout, cell) == left
+    }
   }
 }

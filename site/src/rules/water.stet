@@ -99,6 +99,7 @@ pub fn Water.advance(edit self, layout: Layout, edit floor: Floor) -> List<Strik
   claim every strike in result { landing.suits_its_cell(strike.impact, strike.cell, layout) }
   claim landing.stalagmites_count_each_drop(old @falling, old floor, floor, layout, result)
   claim floor.has_grown_from(old floor, layout)
+  claim if not layout.is_growing { identical(floor, old floor) }
 
   var strikes = List<Strike>()
   drops = replace(edit @falling, [])
