@@ -54,6 +54,9 @@ h1 { font-size: 2rem; font-weight: 400; font-style: italic; line-height: 1.05; c
 .choices > button { flex: auto; min-width: 0; padding-inline: 0 }
 .elsewhere { display: grid; gap: 0.25rem; margin-top: auto }
 
+/* A hint that replaces itself has to have a button, and has no use for it (src/state/hints.stet). */
+.toast button:empty, .toast button:empty + kbd { display: none }
+
 /* On a narrow screen the cave comes first, with Pause and the tools right under it. */
 @media (width < 62rem) {
   .grotto { grid-template: "title title" "stage stage" "playing playing" "building listening" 1fr / 1fr 1fr; height: auto; min-height: 100dvh }

@@ -1,12 +1,12 @@
 // The grotto that's on the screen.
 import storage
-import widgets/toasts
 import ../rules/floor { Floor }
 import ../rules/grotto { Cave, Grotto }
 import ../rules/history { History }
 import ../rules/layout { Layout, Refusal }
 import ../rules/spires { Spires }
 import ../rules/water { Strike }
+import ./hints
 
 // These are saved apart. Every open tab saves its stalagmites as they grow, and that mustn't
 // overwrite what was built in another.
@@ -54,7 +54,7 @@ pub fn change(make_change: fn(edit Cave) fails Refusal) {
   before = copy @current.cave
   var cave = copy before
   make_change(edit cave) catch refusal {
-    toasts.show(reason_for(refusal))
+    hints.explain(refusal)
     return
   }
 
@@ -168,12 +168,4 @@ fn merge_spires(edit home: Grotto, from: Spires, to: Spires) {
   var cave = copy home.cave
   cave.spires.merge(cave.layout, from, to)
   home.rebuild(cave)
-}
-
-table reason_for(refusal: Refusal) -> Str {
-  :outside       => "That's solid rock."
-  :occupied      => "There's a piece there already."
-  :nothing_there => "That piece has gone."
-  :in_the_way    => "Move the pieces away from the walls and the floor first."
-  :full_grown    => "That stone is as large as they come. Set another against it to go deeper."
 }

@@ -1,0 +1,30 @@
+// Tells the player why a change was refused.
+import widgets/toasts
+import ../rules/layout { Refusal }
+
+pub fn explain(refusal: Refusal) {
+  match refusal {
+    :full_grown => hint_full_grown()
+    else => toasts.show(reason_for(refusal))
+  }
+}
+
+// Tapping over and over would stack this hint, so each copy replaces the last.
+action hint_full_grown() {
+  restart if running
+
+  await show_replaceable(:full_grown)
+}
+
+// Only a toast with a button goes when its caller is stopped. style.css hides the empty button.
+fn show_replaceable(refusal: Refusal) {
+  _ = await toasts.show_with_button(reason_for(refusal), "", duration: 5s)
+}
+
+table reason_for(refusal: Refusal) -> Str {
+  :outside       => "That's solid rock."
+  :occupied      => "There's a piece there already."
+  :nothing_there => "That piece has gone."
+  :in_the_way    => "Move the pieces away from the walls and the floor first."
+  :full_grown    => "That stone is as large as they come. Set another against it to go deeper."
+}

@@ -1,0 +1,47 @@
+import test_tabs { BrowserTab, css, open_tab, wait }
+import ../helpers { FakeSpeaker, hints_shown, press_all }
+import ../sound/speaker { Speaker }
+
+with test_tabs, Speaker = FakeSpeaker {}
+
+const too_large = "That stone is as large as they come. Set another against it to go deeper."
+
+// A size 6 stone, which has been tapped three times.
+fn overtapped() -> BrowserTab {
+  tab = open_tab("/")
+  tab.click("6")
+  press_all(tab, "p down enter enter enter enter")
+  tab
+}
+
+test "one copy of a hint shows, for five seconds from the latest tap" {
+  tab = overtapped()
+  expect hints_shown(tab) == [too_large]
+  wait(4s)
+  press_all(tab, "enter")
+  wait(4s)
+  expect hints_shown(tab) == [too_large]
+  wait(2s)
+  expect hints_shown(tab) == []
+}
+
+test "a hint that was dismissed comes back at the next tap" {
+  tab = overtapped()
+  tab.click("Dismiss")
+  expect hints_shown(tab) == []
+  press_all(tab, "enter enter")
+  expect hints_shown(tab) == [too_large]
+}
+
+test "a hint that the pointer has kept open isn't doubled" {
+  tab = overtapped()
+  tab.hover(css(".toast"))
+  wait(20s)
+  expect hints_shown(tab) == [too_large]
+  press_all(tab, "enter enter")
+  expect hints_shown(tab) == [too_large]
+}
+
+test "a hint shows only its words and its cross" {
+  expect overtapped().texts(css(".toast > *")) == [too_large, "×"]
+}
