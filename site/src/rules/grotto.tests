@@ -2,6 +2,7 @@ import ./cavern { Cavern }
 import ./helpers { at }
 import ./layout { Piece }
 import ./sketch { sketch }
+import ./tools
 import ./water { Impact }
 
 // The leak drips on ticks 0, 8, 16 and so on, and a drop takes two ticks to reach each row.
@@ -87,6 +88,20 @@ test "a cup that's marked up keeps its water, and tips on the new mark" {
   _ = run_to(edit grotto, 18)
   grotto.rebuild(Cave { layout: sketch(["5"]) })
   expect run_to(edit grotto, 34) == [(26, 0, :fill(4)), (34, 0, :tip(5))]
+}
+
+test "a pared cup keeps its water unless that makes up its new mark, and never tips" {
+  mark = each(3..9)
+  held = each(0..mark)
+  var grotto = running(["{mark}"])
+  _ = run_to(edit grotto, 8 * held)
+  expect tally(grotto) == (1, held, 0)
+
+  var cave = copy grotto.cave
+  tools.pare(edit cave, at(0, 0))
+  grotto.rebuild(cave)
+  expect grotto.cave.layout == sketch(["{mark - 1}"]) and not grotto.water.is_pouring(at(0, 0))
+  expect tally(grotto) == if held == mark - 1 { (1 + held, 0, 0) } else { (1, held, 0) }
 }
 
 test "a stalagmite catches the water a row sooner, which shifts the beat" {

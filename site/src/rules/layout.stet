@@ -23,7 +23,7 @@ pub table Leak | title: Str    | ticks_apart: Int {
 
 Leak is Json
 
-pub type Refusal = outside | occupied | nothing_there | in_the_way | full_grown
+pub type Refusal = outside | occupied | nothing_there | in_the_way | full_grown | fully_pared
 
 pub type Layout {
   pub readonly cavern: Cavern,

@@ -143,6 +143,16 @@ pub fn chisel(edit cave: Cave, cell: Cell) {
   }
 }
 
+// Takes a stone's size or a cup's mark down by one.
+pub fn pare(edit cave: Cave, cell: Cell) {
+  match cave.layout.at(cell) else return {
+    :hollow(1) | :cup(2) => fail Refusal.fully_pared
+    :hollow(size) => cave.layout.set(cell, :hollow(size - 1))
+    :cup(mark) => cave.layout.set(cell, :cup(mark - 1))
+    :ledge(_) => {}
+  }
+}
+
 // The piece under a tool loses its count, and so does one that's taken away. No other count
 // changes.
 spec fn loses_counts(before: Cave, after: Cave, under: Cell, taken: Cell?) -> Bool {

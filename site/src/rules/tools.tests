@@ -54,3 +54,28 @@ test "the chisel takes only what it touches" {
   tap(edit cave, at(0, 6), none)
   expect cave == Cave {}
 }
+
+test "paring takes a stone or a cup down by one, and leaves anything else" {
+  (before, after) = each(("f", "e"), ("b", "a"), ("8", "7"), ("3", "2"), ("^", "^"), (".", "."))
+  var cave = Cave { layout: sketch(["c{before}5"]) }
+  pare(edit cave, at(0, 0))
+  expect cave.layout == sketch(["c{after}5"])
+}
+
+test "the smallest stone and the lowest cup can't be pared" {
+  layout = sketch([each("a", "2")])
+  var cave = Cave { layout }
+  expect pare(edit cave, at(0, 0)) fails Refusal.fully_pared
+  expect cave == Cave { layout }
+}
+
+test "a pared hollow keeps the deepest note until it's under size 18" {
+  var cave = Cave { layout: sketch([".", ".", ".", ".fffa"]) }
+  stones = [at(-1, 3), at(0, 3), at(1, 3), at(2, 3)]
+  expect notes(cave, stones) == ["E2", "E2", "E2", "E2"]
+  for (size, note) in [(18, "E2"), (17, "G2")] {
+    pare(edit cave, at(0, 3))
+    expect hollows.combined_size(cave.layout, at(0, 3)) == size
+    expect notes(cave, stones) == [note, note, note, note]
+  }
+}

@@ -5,15 +5,22 @@ import ../rules/layout { Refusal }
 pub fn explain(refusal: Refusal) {
   match refusal {
     :full_grown => hint_full_grown()
+    :fully_pared => hint_fully_pared()
     else => toasts.show(reason_for(refusal))
   }
 }
 
-// Tapping over and over would stack this hint, so each copy replaces the last.
+// Tapping over and over would stack these two hints, so each copy replaces the last.
 action hint_full_grown() {
   restart if running
 
   await show_replaceable(:full_grown)
+}
+
+action hint_fully_pared() {
+  restart if running
+
+  await show_replaceable(:fully_pared)
 }
 
 // Only a toast with a button goes when its caller is stopped. style.css hides the empty button.
@@ -27,4 +34,5 @@ table reason_for(refusal: Refusal) -> Str {
   :nothing_there => "That piece has gone."
   :in_the_way    => "Move the pieces away from the walls and the floor first."
   :full_grown    => "That stone is as large as they come. Set another against it to go deeper."
+  :fully_pared   => "That piece can go no lower. Stones stop at size 1, and cups at 2."
 }
