@@ -33,6 +33,7 @@ pub fn press_all(tab: BrowserTab, keys: Str) {
 // The note that's written on each body of hollows.
 pub fn notes(tab: BrowserTab) -> List<Text> { tab.texts(css("#cave .note")) }
 
+// The newest is first.
 pub fn hints_shown(tab: BrowserTab) -> List<Text> { tab.texts(css(".toast > :first-child")) }
 
 pub shared type FakeSpeaker {

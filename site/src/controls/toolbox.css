@@ -4,9 +4,6 @@
 .picture { display: grid; place-items: center; width: 2.75rem; height: 2.75rem; font-size: 1.5rem }
 .picture svg { width: 100%; height: 100% }
 
-/* The chisel has no choices, and what's below shouldn't jump when it's picked up. */
-.forms { min-height: 3.8rem }
-
 @media (width < 62rem), (height < 47rem) {
   .tools { grid-template-columns: repeat(4, minmax(0, 1fr)); gap: 0.25rem }
   .tool { flex-direction: column; gap: 0; padding: 0.2rem 0 0.4rem; font-size: 0.85rem }

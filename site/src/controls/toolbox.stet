@@ -1,7 +1,7 @@
-// The tools, and the choice of what the one in hand sets down.
+// The tools, and the choices for the one in hand.
 import icons { Icon }
 import ../rules/layout { Piece }
-import ../rules/tools { Tool }
+import ../rules/tools { Cut, Tool }
 import ../scene/pieces { DryPiece }
 import ../state/hand
 
@@ -16,6 +16,13 @@ pub view Toolbox() {
         <button aria-pressed={hand.piece == piece} on.click={hand.choose(piece)}>
           {form_label(piece)}
         </button>
+      }
+      if hand.tool == :chisel {
+        for cut in Cut.all {
+          <button aria-pressed={hand.cut == cut} on.click={hand.choose_cut(cut)}>
+            {cut.title}
+          </button>
+        }
       }
     </div>
   </div>
@@ -43,7 +50,7 @@ table forms_title(tool: Tool) -> Str {
   :hollow => "Size: larger is deeper"
   :ledge  => "Which way it sheds"
   :cup    => "Tips on drop number"
-  :chisel => "Tap a piece or a stalagmite to remove it."
+  :chisel => "Remove, or pare a stone or cup by one"
 }
 
 fn form_label(piece: Piece) -> Text {

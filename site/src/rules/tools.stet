@@ -10,7 +10,13 @@ pub table Tool | title: Str | purpose: Str {
   hollow       | "Hollow"   | "Rings when struck"
   ledge        | "Ledge"    | "Splits the drips"
   cup          | "Cup"      | "Tips when full"
-  chisel       | "Chisel"   | "Clears things away"
+  chisel       | "Chisel"   | "Removes, or pares down"
+}
+
+// What a tap with the chisel does.
+pub table Cut | title: Str {
+  remove      | "Remove"
+  pare        | "Pare"
 }
 
 // The pieces that this tool can set down.
@@ -41,7 +47,7 @@ fn next_form(piece: Piece) -> Piece {
 }
 
 // A tap with a piece in hand sets it down, or changes the form of the piece that's already there.
-// With none in hand, it's the chisel's.
+// With none in hand, it's the chisel's Remove.
 pub fn tap(edit cave: Cave, cell: Cell, in_hand: Piece?) {
   spec before = old cave.layout
   claim succeeds == (in_hand is none or (before.cavern.has(cell) and size_at(before, cell) < 6))

@@ -1,7 +1,7 @@
 // What the player is holding, and where they're pointing it.
 import ../rules/cavern { Cell }
 import ../rules/layout { Layout, Piece }
-import ../rules/tools { Tool, tool_for }
+import ../rules/tools { Cut, Tool, tool_for }
 import ./audio
 import ./session
 
@@ -12,6 +12,8 @@ pub var choices = Map.of(first_choices, piece => (tool_for(piece), piece))
 
 // The chisel has none.
 pub live piece = @choices.get(@tool)
+
+pub var cut = Cut.remove
 
 // A pointer that's down. The cave doesn't change until it's lifted, so a press that's interrupted
 // can just be forgotten.
@@ -56,9 +58,17 @@ pub fn pick_up(chosen: Tool) { @tool = chosen }
 
 pub fn choose(chosen: Piece) { @choices[tool_for(chosen)] = chosen }
 
+pub fn choose_cut(chosen: Cut) { @cut = chosen }
+
 pub fn tap(cell: Cell) {
+  if @tool == :chisel and @cut == :pare { return pare(cell) }
   session.change((edit cave) => tools.tap(edit cave, cell, @piece))
   audio.audition(cell)
+}
+
+fn pare(cell: Cell) {
+  session.change((edit cave) => tools.pare(edit cave, cell))
+  if session.layout.at(cell) is some(:hollow(_) | :cup(_)) { audio.audition(cell) }
 }
 
 pub fn chisel(cell: Cell) { session.change((edit cave) => tools.chisel(edit cave, cell)) }

@@ -5,6 +5,7 @@ import ../sound/speaker { Speaker }
 with test_tabs, Speaker = FakeSpeaker {}
 
 const too_large = "That stone is as large as they come. Set another against it to go deeper."
+const too_low = "That piece can go no lower. Stones stop at size 1, and cups at 2."
 
 // A size 6 stone, which has been tapped three times.
 fn overtapped() -> BrowserTab {
@@ -44,4 +45,15 @@ test "a hint that the pointer has kept open isn't doubled" {
 
 test "a hint shows only its words and its cross" {
   expect overtapped().texts(css(".toast > *")) == [too_large, "×"]
+}
+
+test "the hints for too large and too low each have their one copy" {
+  tab = overtapped()
+  tab.click("1")
+  press_all(tab, "down up up enter 4")
+  tab.click("Pare")
+  press_all(tab, "down up up enter 1 down down enter")
+  expect hints_shown(tab) == [too_large, too_low]
+  press_all(tab, "4 up up enter")
+  expect hints_shown(tab) == [too_low, too_large]
 }
