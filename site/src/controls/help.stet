@@ -44,6 +44,10 @@ view Rules() {
       " tip on exactly the number marked on them, and pour a quick run. Two with different numbers drift in and out of step."
     </p>
     <p>
+      <b>"The chisel"</b>
+      " has two choices. Remove clears away a piece or a stalagmite. Pare makes a stone one size smaller, as far as 1, or marks a cup down by one, as far as 2. The cup keeps its water, but spills if it already holds its new mark. A right click, Delete and Backspace always remove."
+    </p>
+    <p>
       <b>"Stalagmites on the floor"</b>
       " rise where 30 drops have landed, go on growing, and never crumble. They catch the water sooner, and chime where the pool would plink."
     </p>
@@ -59,7 +63,7 @@ view Rules() {
 
 view Keeping() {
   <p>
-    "Point at a piece’s stalagmite to see its count, or chisel it back to 0. Tapping the piece keeps the count. Moving or removing it loses the count, and so does setting a piece above it. Undo brings it back."
+    "Point at a piece’s stalagmite to see its count, or remove it to start again from 0. Tapping or paring the piece keeps the count. Moving or removing the piece loses the count, and so does setting a piece above it. Undo brings it back."
   </p>
   <p>
     <b>"Let it grow"</b>

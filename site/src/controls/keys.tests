@@ -66,6 +66,7 @@ test "the help opens and closes" {
   tab.click("How it works")
   expect tab.is_visible("Pause or play")
   expect tab.is_visible("Stalagmites on pieces") and tab.is_visible("Let it grow, or not")
+  expect ["Remove clears away", "Pare makes"].all(words => tab.has_text(css(".help"), words))
   tab.press("escape")
   expect not tab.is_visible("Pause or play")
 }
