@@ -50,6 +50,22 @@ tests["each stone that joins a hollow is heard to deepen it, down to the lowest 
   expectEqual("heard", strikes.map(({ at }) => noteHeard(clip(sound, at, 1))), expected);
 };
 
+tests["each paring of a stone is heard at the note that its hollow then shows"] = async () => {
+  const strikes = [];
+  const sound = await record(15, async (wait) => {
+    await click("Pause");
+    await press("ArrowDown Enter ArrowRight Enter 4");
+    await click("Pare");
+    for (let parings = 1; parings <= 2; parings++) {
+      await wait(5);
+      await press("Enter");
+      strikes.push({ at: secondsPlayed, shown: texts("#cave .note").join() });
+    }
+  });
+  expectEqual("shown", strikes.map(({ shown }) => shown), ["G4", "A4"]);
+  expectEqual("heard", strikes.map(({ at }) => noteHeard(clip(sound, at, 1))), ["G4", "A4"]);
+};
+
 // Stops the water, so that a test hears only what it sets down. A ledge's sound is a short click.
 async function takeLedgeInStillCave(wait) {
   await click("Pause");
