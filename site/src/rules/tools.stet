@@ -151,6 +151,30 @@ pub fn chisel(edit cave: Cave, cell: Cell) {
 
 // Takes a stone's size or a cup's mark down by one.
 pub fn pare(edit cave: Cave, cell: Cell) {
+  spec before = old cave.layout
+  claim fails == (before.at(cell) == :hollow(1) or before.at(cell) == :cup(2))
+  claim match before.at(cell) {
+    some(:hollow(size)) if size > 1 => size_at(cave.layout, cell) == size - 1
+    some(:cup(mark)) if mark > 2 => cave.layout.at(cell) is some(:cup(next)) and next == mark - 1
+    else => identical(cave, old cave)
+  }
+
+  // No piece is lost, and nothing else that the player chose is changed.
+  claim every other: Cell { cave.layout.pieces.has(other) == before.pieces.has(other) }
+  claim every other: Cell { other == cell or cave.layout.at(other) == before.at(other) }
+  claim cave.layout.cavern == before.cavern and cave.layout.leak == before.leak
+  claim cave.layout.mineral == before.mineral and cave.layout.is_growing == before.is_growing
+
+  // No stalagmite changes, in what's kept of it or in how it stands among the pieces.
+  claim identical(cave.floor, old cave.floor) and identical(cave.spires, old cave.spires)
+  claim every column: Int {
+    cave.floor.height(cave.layout, column) == (old cave.floor).height(before, column)
+  }
+
+  claim every other: Cell {
+    cave.spires.count(cave.layout, other) == (old cave.spires).count(before, other)
+  }
+
   match cave.layout.at(cell) else return {
     :hollow(1) | :cup(2) => fail Refusal.fully_pared
     :hollow(size) => cave.layout.set(cell, :hollow(size - 1))
