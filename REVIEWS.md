@@ -50,3 +50,36 @@ Each was seen, and may be as you want it.
 - The ticket's case 5, shortcuts with nothing focused, the sleep timer to its end, a phone's screen by touch, and a short window.
 
 The sound wasn't listened to or measured, and no other browser was tried.
+
+## 2027-01-08, a second review, of a0d9da4
+
+This one looked where the first didn't: at the sound, the keyboard, long runs, and a browser that refuses things. It found one small bug, in the built page in Chromium. The code hasn't changed, so the three above are still open.
+
+### Bug
+
+**4. If the browser won't copy a link, the message that shows it runs off the screen, and takes its cross with it.**
+
+- Input: refuse the page the clipboard, as DevTools' `Browser.setPermission` does. In any cave, even an empty one, press "Copy a link to this cave".
+- Right answer: the whole link shows, and the message can be closed. It's there so that the link can be copied by hand, and it never times out.
+- What it did: the link ran out of its box and past the window's right edge, and the page didn't scroll sideways. For an empty cave, the cross was at x = 1376 in a window 1280 wide, and at 550 on a phone's screen of 390. A click, Escape and swipes left the message where it was, over the tally or a phone's buttons. A triple click does select the unseen text, and Tab reaches the unseen cross, but no way was found to close it by mouse or touch.
+
+### For the owner to decide
+
+Each was seen, and may be as you want it.
+
+- **A tune that's being held can change when its cave is kept or reloaded,** while the page says "The tune is holding still". Which way each two-way ledge leans is lost. README.md says that only of a link.
+  1. Open `/?cave=2acabeadecfeedbhech0000000000000000000000000000000000000000000000000000000000000`, where growth is off. Pause as soon as "Drops so far" is 3, set a two-way ledge at (-1, 2), and press Play. It rings A5 C5 E5 E5, over and over.
+  2. Keep the cave. It now rings A5 E5 E5 C5. The same cave, built at home in that way, changed likewise at a reload.
+- **Carrying a piece by keyboard breaks the stalagmites on the pieces that it passes over.** In `/?cave=2acabcbcdddddedd0000130140150000000000000000000000000000000000000000000000`, three stones are held at 130, 140 and 150. Dragging the fourth along row 2, over all three, kept their counts. Carrying it back with Shift and the left arrow set all three to 0, without the warning that a piece would snap one off. Each step is a change, so it took four Undos to mend them all.
+
+### What else was tried, and held
+
+- The sound, measured in real time where the page's tests render it offline. At full volume nothing clipped, and the highest peak was 0.86. That was in the four examples, a column of eight cups, a Start over that spilled about 110 drops, and 60 quick changes of cavern.
+- The beat was exact for 25 s in each example. With the processor slowed four times, the Rain Cathedral's slipped once in 20 s, and lost no drop.
+- A hidden tab kept time, at volumes 70 and 10. Its five-minute sleep timer faded it out and paused it on time.
+- Two hours of the Rain Cathedral, in silence on a fast clock. The tally added up, and the page's heap stayed under 6 MB.
+- Opening a link in the same tab, keeping it or building at home, and then going Back. Going Back with the page no longer cached didn't work the switch or the volume.
+- Letting go of a drag outside the cave, two mouse buttons at once, shortcuts under the help and the menu, and storage that's refused, which gets a warning.
+- Eleven window sizes from 320 by 568 up, with a Nook and a Cathedral. No cell or control was covered. Every control has a name in the accessibility tree.
+
+Nobody listened to the sound. No real phone, screen reader or other browser was tried.
