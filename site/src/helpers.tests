@@ -77,3 +77,33 @@ pub fn showing_grown(lines: [Str], column: Int, row: Int, count: Int) -> Browser
   expect cave.spires.set(cave.layout, Cell { column, row }, count)
   open_tab("/?cave={link.encode(cave)}")
 }
+
+// Moves the keyboard's cursor to this cell.
+pub fn aim(tab: BrowserTab, column: Int, row: Int) {
+  across = if column < 0 { "left " } else { "right " }
+  down = if row < 3 { "up " } else { "down " }
+  press_all(tab, "escape down {across.repeat(column.abs())}{down.repeat((row - 3).abs())}")
+}
+
+// The count of the stalagmite on the piece at this cell.
+pub fn count_on(tab: BrowserTab, column: Int, row: Int) -> Int {
+  aim(tab, column, row - 1)
+  count_shown(tab)
+}
+
+pub fn keep(tab: BrowserTab) {
+  tab.click("Keep this cave")
+  tab.click("Replace mine")
+}
+
+pub fn open_and_keep(tab: BrowserTab, word: Str) {
+  tab.visit("/?cave={word}")
+  tab.set_frame_rate(1)
+  keep(tab)
+}
+
+// The cave that's on the screen, with every count, as its link gives it.
+pub fn cave_shown(tab: BrowserTab) -> Cave {
+  tab.click("Copy a link to this cave")
+  link.decode((tab.copied() else "").cut('=').1 else "") else panic("no link was copied")
+}

@@ -325,3 +325,24 @@ test "what grows on a piece during another tab's visit is waiting at home" {
   press_all(away, "down up")
   expect count_shown(away) == 6
 }
+
+fn drag_through(tab: BrowserTab, cells: [(Int, Int)]) {
+  for index, (column, row) in cells {
+    helpers.point(tab, column, row)
+    if index == 0 { tab.pointer_down() }
+  }
+
+  tab.pointer_up()
+}
+
+test "putting a piece back leaves another tab's Undo, and really moving it doesn't" {
+  first = slow_tab()
+  for (column, row) in [(-2, 1), (2, 1), (0, 3)] { helpers.tap(first, column, row) }
+  helpers.aim(first, 0, 3)
+  press_all(first, "delete")
+  last_column = each(-2, -1)
+  drag_through(slow_tab(), [(-2, 1), (-1, 1), (last_column, 1)])
+  expect first.is_enabled("Undo") == (last_column == -2)
+  press_all(first, "ctrl+z")
+  expect notes(first).size == if last_column == -2 { 3 } else { 2 }
+}
