@@ -1,5 +1,6 @@
 import ./helpers { at, count_at, drip_on }
 import ./layout { Layout }
+import ./link
 import ./sketch { sketch }
 import ./tools
 
@@ -116,4 +117,11 @@ test "neither Undo nor Redo takes back a piece's growth, or its crumbling" {
 test "undoing a kept cave doesn't give a stone the count of a ledge that took its place" {
   expect count_after([:keep_a_ledge, :strike(5, 160), :back]) == 130
   expect count_after([:keep_a_ledge, :strike(5, 160), :back, :strike(5, 70), :forward]) == 160
+}
+
+test "two caves that look the same are equal, so going from one to the other isn't a change" (
+  steps: List<Step>,
+) {
+  cave = after([Step.grow(1), :start_over, :back, :forward] + steps)
+  expect link.decode(link.encode(cave)) == cave
 }

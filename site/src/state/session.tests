@@ -346,3 +346,60 @@ test "putting a piece back leaves another tab's Undo, and really moving it doesn
   press_all(first, "ctrl+z")
   expect notes(first).size == if last_column == -2 { 3 } else { 2 }
 }
+
+type Idle =
+  | put_back
+  | drop_on_another
+  | keep_in_another_order
+  | choose_the_same_mineral
+  | chisel_air
+  | pare_air
+  | visit_and_return
+  | reload
+
+fn do_nothing(tab: BrowserTab, step: Idle) {
+  match step {
+    :put_back => drag_through(tab, [(-2, 1), (-1, 1), (-2, 1)])
+    :drop_on_another => drag_through(tab, [(-2, 1), (2, 1)])
+    :keep_in_another_order => {
+      tab.visit("/?cave=acafbdbbd")
+      press_all(tab, "p")
+      helpers.keep(tab)
+    }
+    :choose_the_same_mineral => tab.click("Moonstone")
+    :chisel_air => press_all(tab, "escape down delete")
+    :pare_air => {
+      press_all(tab, "4")
+      tab.click("Pare")
+      press_all(tab, "escape down enter")
+    }
+    :visit_and_return => {
+      tab.click("Visit a grown cave")
+      tab.click("The Music Box")
+      tab.click("Back to mine")
+    }
+    :reload => tab.reload()
+  }
+}
+
+test "whatever leaves the cave as it was leaves every tab's Undo and Redo" {
+  set_time_limit(3m)
+  (first, second) = (slow_tab(), slow_tab())
+  for tab in [first, second] { press_all(tab, "p") }
+  for (column, row) in [(-2, 1), (2, 1), (0, 3)] { helpers.tap(first, column, row) }
+  first.click("Undo")
+  before = helpers.cave_shown(first)
+  for step in Idle.all {
+    do_nothing(second, step)
+
+    // A tab that's loaded again has no history to keep.
+    if step is not :keep_in_another_order | :reload { do_nothing(first, step) }
+    expect first.is_enabled("Undo") and first.is_enabled("Redo")
+  }
+
+  expect helpers.cave_shown(first) == before
+  first.click("Redo")
+  expect notes(first).size == 3
+  for _ in 0..3 { first.click("Undo") }
+  expect notes(first) == [] and first.is_disabled("Undo")
+}
