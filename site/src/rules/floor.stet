@@ -149,6 +149,9 @@ pub fn Floor.fit(edit self, layout: Layout) {
   for column in @lime.keys() {
     @lime[column] = min(@lime_in(column), most_lime(layout, column))
   }
+
+  // A bare column has no entry, so that two caves with the same counts are equal.
+  @lime.retain((_, lime) => lime > 0)
 }
 
 // Takes in a change that turned another floor from `from` into `to`.

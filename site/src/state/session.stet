@@ -129,6 +129,8 @@ fn follow_layout() {
 
 // The history goes, since Undo would erase the other tab's work.
 fn catch_up(edit home: Grotto, edit steps: History, built: Layout) {
+  // The same pieces may have been saved in another order.
+  if built == home.cave.layout { return }
   if built.is_growing {
     home.rebuild(Cave { ..home.cave, layout: built })
   } else {
