@@ -1,0 +1,102 @@
+#!/usr/bin/env python3
+"""Freezes a tab of the built site in Chromium while another goes on, and then wakes it."""
+
+import json
+import os
+import sys
+import time
+
+from devtools import Tab, chromium, serve
+
+PRESS = """(key => document.querySelector("#cave")
+  .dispatchEvent(new KeyboardEvent("keydown", { key, bubbles: true, cancelable: true })))"""
+FIND = """(label => [...document.querySelectorAll("button")]
+  .find(it => (it.ariaLabel ?? it.textContent.trim()) === label))"""
+
+
+def wait_until(tab, condition):
+    deadline = time.monotonic() + 30
+    while not tab.evaluate(f"Boolean({condition})"):
+        if time.monotonic() > deadline:
+            sys.exit(f"This never came true: {condition}")
+        time.sleep(0.05)
+
+
+def click(tab, label):
+    wait_until(tab, f"{FIND}({json.dumps(label)})")
+    tab.evaluate(f"{FIND}({json.dumps(label)}).click()")
+
+
+def press(tab, keys):
+    wait_until(tab, 'document.querySelector("#cave")')
+    for key in keys.split():
+        tab.evaluate(f"{PRESS}({json.dumps(key)})")
+
+
+def expect_shown(tab, row, text):
+    """Aims the chisel at this row under the leak, and reads the line under the cave."""
+    press(tab, "Escape 4 ArrowDown" + " ArrowUp" * 3 + " ArrowDown" * row)
+    wait_until(tab, f'document.querySelector(".readout").textContent.startsWith("{text}")')
+
+
+def saved_count(tab):
+    standing = tab.evaluate("JSON.parse(localStorage.spires).standing")
+    return standing[0][1]["count"] if standing else 0
+
+
+def set_state(tab, state):
+    tab.call("Page.setWebLifecycleState", state=state)
+
+
+def wakes_to_a_cave_that_another_tab_kept(frozen, origin):
+    press(frozen, "ArrowDown ArrowDown ArrowDown ArrowDown Enter p")
+    set_state(frozen, "frozen")
+    other = Tab(frozen.browser)
+    other.open(origin)
+    time.sleep(7)
+    other.open(f"{origin}/?cave=2acadcd1130000000000000000000000800000000000000000000000")
+    click(other, "Keep this cave")
+    click(other, "Replace mine")
+    click(other, "Pause")
+    wait_until(other, 'localStorage.floor.includes("800")')
+    count = saved_count(other)
+    other.close()
+    set_state(frozen, "active")
+    expect_shown(frozen, 1, f"A stalagmite of {count} drops.")
+    expect_shown(frozen, 6, "A stalagmite, 4 rows tall.")
+
+    click(frozen, "Play")
+    wait_until(frozen, f"JSON.parse(localStorage.spires).standing[0][1].count > {count}")
+    frozen.open(origin)
+    expect_shown(frozen, 6, "A stalagmite, 4 rows tall.")
+
+
+def wakes_to_one_save_that_is_behind_it(frozen, origin):
+    press(frozen, "ArrowDown Enter")
+    time.sleep(4)
+    press(frozen, "p")
+    set_state(frozen, "frozen")
+    other = Tab(frozen.browser)
+    other.open(origin)
+    time.sleep(2.9)
+    press(other, "p")
+    click(other, "Jade")
+    count = saved_count(other)
+    other.close()
+    set_state(frozen, "active")
+    expect_shown(frozen, 2, f"A stalagmite of {count} drop")
+
+
+def main():
+    origin = serve(os.environ["SITE"])
+    with chromium() as browser:
+        for test in [wakes_to_a_cave_that_another_tab_kept, wakes_to_one_save_that_is_behind_it]:
+            frozen = Tab(browser)
+            frozen.open_fresh(origin)
+            test(frozen, origin)
+            frozen.close()
+            print(f"ok: a tab {test.__name__.replace('_', ' ')}", flush=True)
+
+
+if __name__ == "__main__":
+    main()
