@@ -1,7 +1,12 @@
 // A frozen tab hears nothing until it wakes, so here the tab that goes on is in another browser.
 // site/test/freeze.py freezes real ones.
+import random
 import test_tabs { BrowserTab, open_blank_tab, open_tab, wait }
 import ../helpers { FakeSpeaker, aim, cave_shown, count_on, notes, open_and_keep, press_all }
+import ../rules/cavern { Cell }
+import ../rules/floor { Lime }
+import ../rules/grotto { Cave, Grotto }
+import ../rules/link
 import ../sound/speaker { Speaker }
 
 with test_tabs, Speaker = FakeSpeaker {}
@@ -63,4 +68,85 @@ test "a tab that wakes has the count of a stone that another set meanwhile" {
   wait(25s)
   wake(frozen, other, "floor spires layout")
   expect count_on(frozen, 0, 2) == 28
+}
+
+type Row = Int where 2 <= it <= 6
+type Count = Int where 0 <= it < 230
+type Seconds = Int where 1 <= it <= 6
+
+type Step =
+  | run(Seconds)
+  | tap(Row)
+  | chisel(Row)
+  | switch_growth
+  | start_over
+  | keep(Row, Count, Lime)
+  | undo
+
+type Steps = List<Step> where it.size <= 4
+
+fn grown(row: Row, count: Count, lime: Lime) -> Text {
+  var cave = Cave {}
+  expect cave.floor.set(cave.layout, 0, lime)
+  cave.layout.set(Cell { column: 0, row }, :hollow(4))
+  expect cave.spires.set(cave.layout, Cell { column: 0, row }, count)
+  link.encode(Grotto(cave).cave)
+}
+
+fn perform(tab: BrowserTab, step: Step) {
+  match step {
+    :run(seconds) => wait(1s * seconds)
+    :tap(row) | :chisel(row) => {
+      aim(tab, 0, row)
+      press_all(tab, if step is :tap(_) { "enter" } else { "delete" })
+    }
+    :switch_growth => press_all(tab, "g")
+    :start_over => tab.click("Start over")
+    :keep(row, count, lime) => open_and_keep(tab, grown(row, count, lime))
+    :undo => press_all(tab, "ctrl+z")
+  }
+}
+
+test "a tab wakes to just what was last saved, whatever it missed and in any order" (
+  row: Row,
+  count: Count,
+  lime: Lime,
+  unsaved: Seconds,
+  missed: Steps,
+  order: u32,
+) {
+  set_time_limit(3m)
+  frozen = open_blank_tab()
+  open_and_keep(frozen, grown(row, count, lime))
+  wait(1s * unsaved)
+  frozen.click("Pause")
+
+  // Only the browser can tell a tab that it slept through one save, so this one misses two or more.
+  other = opened_beside(frozen)
+  other.click("Jade")
+  other.click("Amber")
+  for step in missed { perform(other, step) }
+  other.click("Pause")
+  var keys = other.stored_keys(:local), dice = random.new(order)
+  dice.shuffle(edit keys)
+  wake(frozen, other, keys.join(" "))
+
+  other.reload()
+  saved = cave_shown(other)
+  expect cave_shown(frozen) == saved
+  frozen.click("Jade")
+  frozen.reload()
+  expect cave_shown(frozen).floor == saved.floor and cave_shown(frozen).spires == saved.spires
+}
+
+test "a tab that hasn't yet heard of a save doesn't save over it, or build on what it replaced" {
+  frozen = paused_with_stone(6)
+  other = opened_beside(frozen)
+  open_and_keep(other, grown(2, 130, 800))
+  copy_storage(other, frozen)
+  other.close()
+  press_all(frozen, each("g", "ctrl+z", "p"))
+  wait(6s)
+  frozen.reload()
+  expect count_on(frozen, 0, 2) >= 130 and cave_shown(frozen).floor.lime_in(0) == 800
 }
