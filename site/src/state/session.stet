@@ -1,32 +1,37 @@
 // The grotto that's on the screen.
+import browser
 import storage
 import ../rules/floor { Floor }
 import ../rules/grotto { Cave, Grotto }
 import ../rules/history { History }
 import ../rules/layout { Layout, Refusal }
+import ../rules/saves { Save, Stamp }
 import ../rules/spires { Spires }
 import ../rules/water { Strike }
 import ./hints
 
 // These are saved apart. Every open tab saves its stalagmites as they grow, and that mustn't
 // overwrite what was built in another.
-live saved_layout = storage.slot("layout", Layout(), on.outside_change: follow_layout())
+live saved_layout = storage.slot("layout", Layout(), on.outside_change: catch_up())
 
 live saved_floor =
-  storage.slot("floor", Floor(), shows_notice: false, on.outside_change: follow_floor())
+  storage.slot("floor", Floor(), shows_notice: false, on.outside_change: catch_up())
 
 live saved_spires =
-  storage.slot("spires", Spires(), shows_notice: false, on.outside_change: follow_spires())
+  storage.slot("spires", Spires(), shows_notice: false, on.outside_change: catch_up())
 
-// The stalagmites as they were last saved, by which this tab can tell what another has done to
-// them.
-var shared_floor = @saved_floor.value
-var shared_spires = read_spires()
+live saved_stamp =
+  storage.slot("stamp", Stamp {}, shows_notice: false, on.outside_change: catch_up())
+
+// What this tab last wrote or read, by which it can tell what another has done since.
+var seen = latest_save()
+
+// Whether the browser has frozen this tab since it last saved.
+var has_slept = false
 
 const ticks_between_saves = 50
 
-pub var current =
-  Grotto(Cave { layout: @saved_layout.value, floor: @shared_floor, spires: @shared_spires })
+pub var current = Grotto(Cave { ..@seen.cave, spires: read_spires() })
 
 // The water changes on every tick. Views that read only these aren't drawn again for that.
 pub live layout = @current.cave.layout
@@ -45,12 +50,17 @@ pub live visiting = @visit?.title
 
 pub fn tick() -> List<Strike> {
   strikes = @current.tick()
-  if @visit is none and @current.ticks % ticks_between_saves == 0 { save_stalagmites() }
+  if @visit is none and @current.ticks % ticks_between_saves == 0 {
+    catch_up()
+    save_stalagmites()
+  }
+
   strikes
 }
 
 // Changes the cave, or tells the player why it can't be done.
 pub fn change(make_change: fn(edit Cave) fails Refusal) {
+  catch_up()
   before = copy @current.cave
   var cave = copy before
   make_change(edit cave) catch refusal {
@@ -69,10 +79,12 @@ pub fn toggle_growth() {
 }
 
 pub fn go_back() {
+  catch_up()
   if @history.go_back(@current.cave) is some(cave) { adopt(cave) }
 }
 
 pub fn go_forward() {
+  catch_up()
   if @history.go_forward(@current.cave) is some(cave) { adopt(cave) }
 }
 
@@ -90,10 +102,21 @@ fn read_spires() -> Spires {
 }
 
 fn save_stalagmites() {
-  @shared_floor = @floor
   @saved_floor.set(@floor)
-  @shared_spires = @spires
   @saved_spires.set(@spires)
+  @saved_stamp.set(Stamp { number: @seen.stamp.number + 1 })
+  @seen = latest_save()
+  @has_slept = false
+}
+
+fn latest_save() -> Save {
+  cave = Cave {
+    layout: @saved_layout.value,
+    floor: @saved_floor.value,
+    spires: @saved_spires.value,
+  }
+
+  Save { cave, stamp: @saved_stamp.value }
 }
 
 // Whether the player has changed a cave that they're only visiting.
@@ -118,56 +141,26 @@ pub fn keep_visited() {
   change((edit cave) => cave = visited)
 }
 
-fn follow_layout() {
-  built = @saved_layout.value
+task notice_freezing { document.on("freeze", _ => @has_slept = true) }
+
+// Takes in what other tabs have saved. A tab that wakes hears of the parts in any order, and may
+// act before it has heard of any, so this reads them all, and comes before every change and save.
+fn catch_up() {
+  @saved_stamp.read_again()
+  @saved_layout.read_again()
+  @saved_floor.read_again()
+  @saved_spires.read_again()
+  earlier = replace(edit @seen, latest_save())
+  if @seen == earlier { return }
   if edit @visit is some(away) {
-    catch_up(edit away.home, edit away.home_history, built)
+    take_in(edit away.home, edit away.home_history, earlier, @seen, @has_slept)
   } else {
-    catch_up(edit @current, edit @history, built)
+    take_in(edit @current, edit @history, earlier, @seen, @has_slept)
   }
 }
 
-// The history goes, since Undo would erase the other tab's work.
-fn catch_up(edit home: Grotto, edit steps: History, built: Layout) {
-  // The same pieces may have been saved in another order.
-  if built == home.cave.layout { return }
-  if built.is_growing {
-    home.rebuild(Cave { ..home.cave, layout: built })
-  } else {
-    // The player is keeping the stage that the other tab had, so what's unsaved here mustn't move
-    // it.
-    home.rebuild(Cave { layout: built, floor: @shared_floor, spires: @shared_spires })
-  }
-
-  steps = History()
-}
-
-fn follow_floor() {
-  earlier = replace(edit @shared_floor, @saved_floor.value)
-  if edit @visit is some(away) {
-    regrow(edit away.home, earlier, @shared_floor)
-  } else {
-    regrow(edit @current, earlier, @shared_floor)
-  }
-}
-
-fn regrow(edit home: Grotto, from: Floor, to: Floor) {
-  var cave = copy home.cave
-  cave.floor.follow(from, to)
-  home.rebuild(cave)
-}
-
-fn follow_spires() {
-  earlier = replace(edit @shared_spires, @saved_spires.value)
-  if edit @visit is some(away) {
-    merge_spires(edit away.home, earlier, @shared_spires)
-  } else {
-    merge_spires(edit @current, earlier, @shared_spires)
-  }
-}
-
-fn merge_spires(edit home: Grotto, from: Spires, to: Spires) {
-  var cave = copy home.cave
-  cave.spires.merge(cave.layout, from, to)
-  home.rebuild(cave)
+fn take_in(edit home: Grotto, edit steps: History, from: Save, to: Save, has_slept: Bool) {
+  // Undo would erase the other tab's work.
+  if to.cave.layout != home.cave.layout { steps = History() }
+  home.rebuild(saves.caught_up(home.cave, from, to, has_slept))
 }

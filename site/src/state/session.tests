@@ -52,6 +52,15 @@ test "building goes on when storage is full, with a warning" {
   expect notes(tab) == ["E4"] and tab.is_visible(role(:alert))
 }
 
+test "what couldn't be saved isn't undone by reading the older save again" {
+  tab = open_tab("/")
+  press_all(tab, "down enter")
+  tab.set_storage_full(true)
+  press_all(tab, "right enter right enter")
+  wait(6s)
+  expect notes(tab) == ["G3"] and tab.is_enabled("Undo")
+}
+
 fn slow_tab() -> BrowserTab {
   tab = open_tab("/")
   tab.set_frame_rate(1)

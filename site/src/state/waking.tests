@@ -4,7 +4,6 @@ import random
 import test_tabs { BrowserTab, open_blank_tab, open_tab, wait }
 import ../helpers { FakeSpeaker, aim, cave_shown, count_on, notes, open_and_keep, press_all }
 import ../rules/cavern { Cell }
-import ../rules/floor { Lime }
 import ../rules/grotto { Cave, Grotto }
 import ../rules/link
 import ../sound/speaker { Speaker }
@@ -67,25 +66,13 @@ test "a tab that wakes has the count of a stone that another set meanwhile" {
   press_all(other, "enter")
   wait(25s)
   wake(frozen, other, "floor spires layout")
-  expect count_on(frozen, 0, 2) == 28
+  other.reload()
+
+  // Its drops land from 7.1 s on, and the last save is at 30 s.
+  expect count_on(frozen, 0, 2) == 29 and count_on(other, 0, 2) == 29
 }
 
-type Row = Int where 2 <= it <= 6
-type Count = Int where 0 <= it < 230
-type Seconds = Int where 1 <= it <= 6
-
-type Step =
-  | run(Seconds)
-  | tap(Row)
-  | chisel(Row)
-  | switch_growth
-  | start_over
-  | keep(Row, Count, Lime)
-  | undo
-
-type Steps = List<Step> where it.size <= 4
-
-fn grown(row: Row, count: Count, lime: Lime) -> Text {
+fn grown(row: Int, count: Int, lime: Int) -> Text {
   var cave = Cave {}
   expect cave.floor.set(cave.layout, 0, lime)
   cave.layout.set(Cell { column: 0, row }, :hollow(4))
@@ -93,41 +80,39 @@ fn grown(row: Row, count: Count, lime: Lime) -> Text {
   link.encode(Grotto(cave).cave)
 }
 
-fn perform(tab: BrowserTab, step: Step) {
+type Step = run | tap | chisel | switch_growth | start_over | keep | undo
+
+fn perform(tab: BrowserTab, step: Step, edit dice: random.Rng) {
+  row = 2 + dice.below(5)
   match step {
-    :run(seconds) => wait(1s * seconds)
-    :tap(row) | :chisel(row) => {
+    :run => wait(1s * (1 + dice.below(6)))
+    :tap | :chisel => {
       aim(tab, 0, row)
-      press_all(tab, if step is :tap(_) { "enter" } else { "delete" })
+      press_all(tab, if step == :tap { "enter" } else { "delete" })
     }
     :switch_growth => press_all(tab, "g")
     :start_over => tab.click("Start over")
-    :keep(row, count, lime) => open_and_keep(tab, grown(row, count, lime))
+    :keep => open_and_keep(tab, grown(row, dice.below(230), dice.below(801)))
     :undo => press_all(tab, "ctrl+z")
   }
 }
 
-test "a tab wakes to just what was last saved, whatever it missed and in any order" (
-  row: Row,
-  count: Count,
-  lime: Lime,
-  unsaved: Seconds,
-  missed: Steps,
-  order: u32,
-) {
+test "a tab wakes to just what was last saved, whatever it missed and in any order" {
   set_time_limit(3m)
+  seed = each(0..14)
+  var dice = random.new(u32(seed))
   frozen = open_blank_tab()
-  open_and_keep(frozen, grown(row, count, lime))
-  wait(1s * unsaved)
+  for step in [Step.keep, Step.run] { perform(frozen, step, edit dice) }
   frozen.click("Pause")
 
   // Only the browser can tell a tab that it slept through one save, so this one misses two or more.
   other = opened_beside(frozen)
   other.click("Jade")
   other.click("Amber")
-  for step in missed { perform(other, step) }
+  for _ in 0..seed % 4 { perform(other, Step.all[dice.below(7)], edit dice) }
+  perform(other, Step.all[seed % 7], edit dice)
   other.click("Pause")
-  var keys = other.stored_keys(:local), dice = random.new(order)
+  var keys = other.stored_keys(:local)
   dice.shuffle(edit keys)
   wake(frozen, other, keys.join(" "))
 

@@ -1,0 +1,52 @@
+// How a tab takes in what other tabs have saved.
+import json { Json }
+import ./cavern { Cell }
+import ./grotto { Cave }
+
+// Saves are numbered, so that a tab can tell when it has missed some.
+pub data Stamp { number: Int = 0 }
+Stamp is Json
+
+// Its parts are written one by one, so they may not fit each other yet.
+pub data Save { cave: Cave, stamp: Stamp }
+
+// `own` is this tab's cave, which has grown on from the save that it has `seen`.
+pub fn caught_up(own: Cave, seen: Save, latest: Save, has_slept: Bool) -> Cave {
+  spec saved = latest.cave
+  claim identical(result.layout, saved.layout)
+
+  // A tab that has slept or missed a save has just what a reload would, and so has a held cave.
+  spec has_missed = latest.stamp.number > seen.stamp.number + 1
+  claim if has_slept or has_missed or not saved.layout.is_growing {
+    identical(result, fitted(saved))
+  }
+
+  // No tab ends with a stalagmite that's lower than both its own and the saved one.
+  claim every column: Int {
+    result.floor.height(saved.layout, column)
+      >= min(own.floor.height(saved.layout, column), saved.floor.height(saved.layout, column))
+  }
+
+  claim every cell: Cell {
+    count = result.spires.count(saved.layout, cell)
+    count == own.spires.count(saved.layout, cell) or count == saved.spires.count(saved.layout, cell)
+  }
+
+  (from, to) = (fitted(seen.cave), fitted(latest.cave))
+
+  // What's unsaved here can be merged only with the very next save. It mustn't move a stage that
+  // the player is keeping, either.
+  is_next = latest.stamp == seen.stamp or latest.stamp.number == seen.stamp.number + 1
+  if has_slept or not is_next or not to.layout.is_growing { return to }
+
+  var cave = Cave { ..own, layout: to.layout }
+  cave.floor.follow(from.floor, to.floor)
+  cave.spires.merge(to.layout, from.spires, to.spires)
+  fitted(cave)
+}
+
+fn fitted(take cave: Cave) -> Cave {
+  cave.floor.fit(cave.layout)
+  cave.spires.fit(cave.layout)
+  cave
+}
