@@ -18,6 +18,7 @@ type Step =
   | drag(Row, Row)
   | strike(Row, u8)
   | keep_a_ledge
+  | keep_a_stone(Row, u8)
 
 // As on the page, a step that's refused changes nothing.
 fn after(steps: [Step]) -> Cave {
@@ -35,6 +36,11 @@ fn after(steps: [Step]) -> Cave {
       :drag(from, to) => tools.drag(edit cave, at(0, from), at(0, to)) catch _ { continue }
       :strike(row, drops) => drip_on(edit cave, at(0, row), drops)
       :keep_a_ledge => cave = Cave { layout: sketch([".", ".", ".", ".", ".", "^"]) }
+      :keep_a_stone(row, drops) => {
+        cave = Cave {}
+        cave.layout.set(at(0, row), :hollow(4))
+        drip_on(edit cave, at(0, row), drops)
+      }
     }
 
     if step is not :grow(_) | :strike(_, _) | :back | :forward {
@@ -124,4 +130,36 @@ test "two caves that look the same are equal, so going from one to the other isn
 ) {
   cave = after([Step.grow(1), :start_over, :back, :forward] + steps)
   expect link.decode(link.encode(cave)) == cave
+}
+
+fn is_growth(step: Step) -> Bool { step is :grow(_) | :strike(_, _) }
+
+// Makes these changes, takes them back, and leaves what has grown.
+fn tried_after(start: [Step], steps: [Step]) -> List<Step> {
+  var taken = start + [], changes = 0
+  for step in steps {
+    if step is :back | :forward { continue }
+    before = after(taken)
+    taken.push(step)
+    if not is_growth(step) and after(taken) != before { changes += 1 }
+  }
+
+  taken + List.filled(changes, Step.back)
+}
+
+test "a cave that was replaced comes back exactly, whatever went on in the other" (
+  earlier: List<Step>,
+  kept: (Row, u8)?,
+  away: List<Step>,
+  home: List<Step>,
+) {
+  replacement = if kept is some((row, drops)) { Step.keep_a_stone(row, drops) } else { :start_over }
+  if after(earlier + [replacement]) == after(earlier) { return }
+
+  at_undo = tried_after(earlier + [replacement], away)
+  expect after(at_undo + [Step.back]) == after(earlier)
+
+  at_redo = at_undo + [Step.back] + home.filter(is_growth)
+  expect after(at_redo + [Step.forward]) == after(at_undo)
+  expect after(at_redo + [Step.forward, :grow(40), :strike(5, 40), :back]) == after(at_redo)
 }

@@ -412,3 +412,28 @@ test "whatever leaves the cave as it was leaves every tab's Undo and Redo" {
   for _ in 0..3 { first.click("Undo") }
   expect notes(first) == [] and first.is_disabled("Undo")
 }
+
+test "a cave that was replaced comes back exactly, though another tab has grown the other" {
+  set_time_limit(120s)
+  first = open_blank_tab()
+  helpers.open_and_keep(first, "2acaddd1130000000000000000000000000000000000000000000000")
+  press_all(first, "p")
+  mine = helpers.cave_shown(first)
+  if each(true, false) {
+    first.click("Start over")
+  } else {
+    first.click("Visit a grown cave")
+    first.click("The Music Box")
+    helpers.keep(first)
+  }
+
+  second = slow_tab()
+  wait(each(4s, 9s))
+  press_all(second, "p")
+  first.click("Undo")
+  second.click("Jade")
+  for tab in [first, second] {
+    shown = helpers.cave_shown(tab)
+    expect shown.floor == mine.floor and shown.spires == mine.spires
+  }
+}
