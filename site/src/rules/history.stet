@@ -1,10 +1,14 @@
-// Undo and Redo. They go through what the player did, and leave what the water has done since.
+// Undo and Redo. They go through what the player did, and leave what the water has done since,
+// unless that was in another cave altogether.
 import extra/undo
 import ./grotto { Cave }
 
+// A replacement is a whole other cave, as from Keep or Start over. No growth carries over into it.
+pub data Change { cave: Cave, is_replacement: Bool = false }
+
 // The cave between two changes. It grew from `first` to `last`, so a change did only what sets one
 // version's last cave apart from the next one's first.
-data Version { first: Cave = Cave {}, last: Cave = Cave {} }
+data Version { first: Cave = Cave {}, last: Cave = Cave {}, is_replacement: Bool = false }
 
 pub type History { others: undo.History<Version>, present: Version }
 
@@ -16,27 +20,29 @@ pub fn History.can_undo(self) -> Bool { @others.can_undo() }
 
 pub fn History.can_redo(self) -> Bool { @others.can_redo() }
 
-pub fn History.record(edit self, before: Cave, after: Cave) {
-  if after == before { return }
+pub fn History.record(edit self, before: Cave, change: Change) {
+  if change.cave == before { return }
   @others.record(Version { ..@present, last: before })
-  @present = Version { first: after }
+  @present = Version { first: change.cave, is_replacement: change.is_replacement }
 }
 
 // This returns none if there's nothing to undo.
-pub fn History.go_back(edit self, now: Cave) -> Cave? {
+pub fn History.go_back(edit self, now: Cave) -> Change? {
   if not @can_undo() { return none }
   changed = replace(edit @present.first, now)
+  is_replacement = @present.is_replacement
   @others.undo(edit @present)
-  @present.last = restored(now, changed, @present.last)
-  @present.last
+  if not is_replacement { @present.last = restored(now, changed, @present.last) }
+  Change { cave: @present.last, is_replacement }
 }
 
-pub fn History.go_forward(edit self, now: Cave) -> Cave? {
+pub fn History.go_forward(edit self, now: Cave) -> Change? {
   if not @can_redo() { return none }
   undone = replace(edit @present.last, now)
   @others.redo(edit @present)
-  @present.first = restored(now, undone, @present.first)
-  @present.first
+  is_replacement = @present.is_replacement
+  if not is_replacement { @present.first = restored(now, undone, @present.first) }
+  Change { cave: @present.first, is_replacement }
 }
 
 fn restored(take cave: Cave, from: Cave, to: Cave) -> Cave {

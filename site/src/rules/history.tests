@@ -30,8 +30,8 @@ fn after(steps: [Step]) -> Cave {
       :chisel(row) => tools.chisel(edit cave, at(0, row))
       :start_over => cave = Cave {}
       :grow(drops) => for _ in 0..drops { cave.floor.deposit(cave.layout, 0) }
-      :back => cave = history.go_back(cave) else continue
-      :forward => cave = history.go_forward(cave) else continue
+      :back => cave = history.go_back(cave)?.cave else continue
+      :forward => cave = history.go_forward(cave)?.cave else continue
       :set_stone(row) => tools.tap(edit cave, at(0, row), :hollow(4)) catch _ { continue }
       :drag(from, to) => tools.drag(edit cave, at(0, from), at(0, to)) catch _ { continue }
       :strike(row, drops) => drip_on(edit cave, at(0, row), drops)
@@ -46,7 +46,8 @@ fn after(steps: [Step]) -> Cave {
     if step is not :grow(_) | :strike(_, _) | :back | :forward {
       cave.floor.fit(cave.layout)
       cave.spires.fit(cave.layout)
-      history.record(before, cave)
+      is_replacement = step is :start_over | :keep_a_ledge | :keep_a_stone(_, _)
+      history.record(before, Change { cave, is_replacement })
     }
   }
 

@@ -3,8 +3,9 @@ import json { Json }
 import ./cavern { Cell }
 import ./grotto { Cave }
 
-// Saves are numbered, so that a tab can tell when it has missed some.
-pub data Stamp { number: Int = 0 }
+// Saves are numbered, so that a tab can tell when it has missed some. A replacement is a whole
+// other cave, as from Keep or Start over, or from undoing one.
+pub data Stamp { number: Int = 0, is_replacement: Bool = false }
 Stamp is Json
 
 // Its parts are written one by one, so they may not fit each other yet.
@@ -15,9 +16,11 @@ pub fn caught_up(own: Cave, seen: Save, latest: Save, has_slept: Bool) -> Cave {
   spec saved = latest.cave
   claim identical(result.layout, saved.layout)
 
-  // A tab that has slept or missed a save has just what a reload would, and so has a held cave.
+  // A tab that has slept or missed a save has just what a reload would, and so has one whose
+  // cave is held or was replaced.
   spec has_missed = latest.stamp.number > seen.stamp.number + 1
-  claim if has_slept or has_missed or not saved.layout.is_growing {
+  spec was_replaced = latest.stamp.is_replacement and latest.stamp != seen.stamp
+  claim if has_slept or has_missed or was_replaced or not saved.layout.is_growing {
     identical(result, fitted(saved))
   }
 
@@ -34,9 +37,10 @@ pub fn caught_up(own: Cave, seen: Save, latest: Save, has_slept: Bool) -> Cave {
 
   (from, to) = (fitted(seen.cave), fitted(latest.cave))
 
-  // What's unsaved here can be merged only with the very next save. It mustn't move a stage that
-  // the player is keeping, either.
-  is_next = latest.stamp == seen.stamp or latest.stamp.number == seen.stamp.number + 1
+  // What's unsaved here can be merged only with the very next save of the same cave. It mustn't
+  // move a stage that the player is keeping, either.
+  next = Stamp { number: seen.stamp.number + 1, is_replacement: false }
+  is_next = latest.stamp == seen.stamp or latest.stamp == next
   if has_slept or not is_next or not to.layout.is_growing { return to }
 
   var cave = Cave { ..own, layout: to.layout }

@@ -3,7 +3,7 @@ import browser
 import storage
 import ../rules/floor { Floor }
 import ../rules/grotto { Cave, Grotto }
-import ../rules/history { History }
+import ../rules/history { Change, History }
 import ../rules/layout { Layout, Refusal }
 import ../rules/saves { Save, Stamp }
 import ../rules/spires { Spires }
@@ -59,7 +59,7 @@ pub fn tick() -> List<Strike> {
 }
 
 // Changes the cave, or tells the player why it can't be done.
-pub fn change(make_change: fn(edit Cave) fails Refusal) {
+pub fn change(make_change: fn(edit Cave) fails Refusal, is_replacement: Bool = false) {
   catch_up()
   before = copy @current.cave
   var cave = copy before
@@ -68,11 +68,11 @@ pub fn change(make_change: fn(edit Cave) fails Refusal) {
     return
   }
 
-  adopt(cave)
-  @history.record(before, @current.cave)
+  adopt(Change { cave, is_replacement })
+  @history.record(before, Change { cave: @current.cave, is_replacement })
 }
 
-pub fn start_over() { change((edit cave) => cave = Cave {}) }
+pub fn start_over() { change((edit cave) => cave = Cave {}, is_replacement: true) }
 
 pub fn toggle_growth() {
   change((edit cave) => cave.layout.is_growing = not cave.layout.is_growing)
@@ -80,19 +80,19 @@ pub fn toggle_growth() {
 
 pub fn go_back() {
   catch_up()
-  if @history.go_back(@current.cave) is some(cave) { adopt(cave) }
+  if @history.go_back(@current.cave) is some(step) { adopt(step) }
 }
 
 pub fn go_forward() {
   catch_up()
-  if @history.go_forward(@current.cave) is some(cave) { adopt(cave) }
+  if @history.go_forward(@current.cave) is some(step) { adopt(step) }
 }
 
-fn adopt(cave: Cave) {
-  @current.rebuild(cave)
+fn adopt(step: Change) {
+  @current.rebuild(step.cave)
   if @visit is none {
     @saved_layout.set(@layout)
-    save_stalagmites()
+    save_stalagmites(is_replacement: step.is_replacement)
   }
 }
 
@@ -101,10 +101,10 @@ fn read_spires() -> Spires {
   if @saved_spires.value.fits(@saved_layout.value) { @saved_spires.value } else { Spires() }
 }
 
-fn save_stalagmites() {
+fn save_stalagmites(is_replacement: Bool = false) {
   @saved_floor.set(@floor)
   @saved_spires.set(@spires)
-  @saved_stamp.set(Stamp { number: @seen.stamp.number + 1 })
+  @saved_stamp.set(Stamp { number: @seen.stamp.number + 1, is_replacement })
   @seen = latest_save()
   @has_slept = false
 }
@@ -138,7 +138,7 @@ pub fn go_home() {
 pub fn keep_visited() {
   visited = copy @current.cave
   go_home()
-  change((edit cave) => cave = visited)
+  change((edit cave) => cave = visited, is_replacement: true)
 }
 
 task notice_freezing { document.on("freeze", _ => @has_slept = true) }
