@@ -1,0 +1,73 @@
+// With growth off, a cave's tune outlasts Keep and a reload.
+import test_tabs { BrowserTab, becomes_true, open_tab, wait }
+import ../helpers { FakeSpeaker, aim, keep, press_all, tally }
+import ../rules/tuning { note_name }
+import ../sound/speaker { Speaker }
+
+with test_tabs, Speaker = FakeSpeaker {}
+
+// What rings on each tick of one loop, or "." for nothing. It's turned to start at the same place,
+// wherever it began. This tab has to be the only one with its sound on.
+fn loop_heard(tab: BrowserTab, ticks: Int) -> Text {
+  tab.set_frame_rate(1)
+  if tab.is_visible("Turn the sound on") { tab.click("Turn the sound on") }
+  wait(3s)
+  var heard = List<Text>()
+  for _ in 0..2 * ticks {
+    earlier = Speaker.sounds.size
+    wait(100ms)
+    rung = Speaker.sounds[earlier..].filter(sound => sound.timbre == :bell)
+    names = rung.map(sound => note_name(sound.note)).sorted()
+    heard.push(if names.is_empty() { "." } else { names.join("+") })
+    figures = tally(tab).map(figure => figure.to_int() else panic("the tally has numbers"))
+    expect figures[..3].sum() == figures[3]
+  }
+
+  expect heard[..ticks] == heard[ticks..]
+  List.filled_by(ticks, start => heard[start..start + ticks].join("")).max() else ""
+}
+
+// Visits this link, and sets the piece in hand after the leak's third drop.
+fn built_at_third_drop(word: Str, take_piece: fn(BrowserTab), column: Int, row: Int) -> BrowserTab {
+  tab = open_tab("/?cave={word}")
+  tab.set_frame_rate(1)
+  expect becomes_true(3s, () => tally(tab)[3] == "3")
+  wait(150ms)
+  press_all(tab, "p")
+  take_piece(tab)
+  aim(tab, column, row)
+  press_all(tab, "enter p")
+  tab
+}
+
+fn with_late_ledge() -> BrowserTab {
+  word = "2acadbhbeadecfeeech0000000000000000000000000000000000000000000000000000000000000"
+  built_at_third_drop(word, tab => press_all(tab, "2"), -1, 2)
+}
+
+const ledge_tune = "E5.......E5.......A5.......C5......."
+
+test "a held tune keeps the turns of its ledges through Keep and a reload" {
+  tab = with_late_ledge()
+  expect loop_heard(tab, 32) == ledge_tune
+  keep(tab)
+  expect loop_heard(tab, 32) == ledge_tune
+  tab.reload()
+  expect loop_heard(tab, 32) == ledge_tune
+}
+
+fn take_small_cup(tab: BrowserTab) {
+  press_all(tab, "3")
+  tab.click("2")
+}
+
+test "a held tune keeps the turns of its cups through Keep and a reload" {
+  word = "2acadbhccjceaeee0000000000000000000000000000000000000000000000000000000000"
+  tune = "C5C5......A5A5......................"
+  tab = built_at_third_drop(word, take_small_cup, 1, 2)
+  expect loop_heard(tab, 32) == tune
+  keep(tab)
+  expect loop_heard(tab, 32) == tune
+  tab.reload()
+  expect loop_heard(tab, 32) == tune
+}
