@@ -1,6 +1,10 @@
 // With growth off, a cave's tune outlasts Keep and a reload.
+import random
 import test_tabs { BrowserTab, becomes_true, open_tab, wait }
 import ../helpers { FakeSpeaker, aim, keep, press_all, tally }
+import ../rules/grotto { Cave }
+import ../rules/link
+import ../rules/sketch { sketch }
 import ../rules/tuning { note_name }
 import ../sound/speaker { Speaker }
 
@@ -19,10 +23,10 @@ fn loop_heard(tab: BrowserTab, ticks: Int) -> Text {
     rung = Speaker.sounds[earlier..].filter(sound => sound.timbre == :bell)
     names = rung.map(sound => note_name(sound.note)).sorted()
     heard.push(if names.is_empty() { "." } else { names.join("+") })
-    figures = tally(tab).map(figure => figure.to_int() else panic("the tally has numbers"))
-    expect figures[..3].sum() == figures[3]
   }
 
+  figures = tally(tab).map(figure => figure.to_int() else panic("the tally has numbers"))
+  expect figures[..3].sum() == figures[3]
   expect heard[..ticks] == heard[ticks..]
   List.filled_by(ticks, start => heard[start..start + ticks].join("")).max() else ""
 }
@@ -68,6 +72,60 @@ test "a held tune keeps the turns of its cups through Keep and a reload" {
   expect loop_heard(tab, 32) == tune
   keep(tab)
   expect loop_heard(tab, 32) == tune
+  tab.reload()
+  expect loop_heard(tab, 32) == tune
+}
+
+fn held_word() -> Text {
+  var layout = sketch(["..^..", ".....", ".....", "a.c.e", ".....", ".b.d."])
+  layout.is_growing = false
+  link.encode(Cave { layout })
+}
+
+// Sets a ledge or a cup on each side, whenever the dice say, so that each starts on its own turn.
+fn build_at_odd_times(tab: BrowserTab, pieces: [Bool], edit dice: random.Rng) {
+  for side, is_cup in pieces {
+    wait(100ms * dice.below(40))
+    if is_cup { take_small_cup(tab) } else { press_all(tab, "2") }
+    aim(tab, 2 * side - 1, 1)
+    press_all(tab, "enter")
+  }
+}
+
+type Meanwhile = nothing | other_runs | other_changes_nothing | other_changes | same_cave_is_kept
+
+test "a reload plays the tune of the tab where the cave was last changed, however it was built" {
+  set_time_limit(3m)
+  seed = each(0..10)
+  var dice = random.new(u32(seed))
+  pieces = [dice.below(2) == 0, dice.below(2) == 0]
+  tab = open_tab("/?cave={held_word()}")
+  tab.set_frame_rate(1)
+  keep(tab)
+  wait(100ms * dice.below(40))
+  other = open_tab("/")
+  other.set_frame_rate(1)
+  build_at_odd_times(tab, pieces, edit dice)
+  var tune = loop_heard(tab, 32)
+  match Meanwhile.all[seed % 5] {
+    :nothing => other.close()
+    :other_runs => wait(6s)
+    :other_changes_nothing => other.click("Moonstone")
+    :other_changes => {
+      tab.click("Pause")
+      other.click("Amber")
+      tune = loop_heard(other, 32)
+      other.close()
+    }
+    :same_cave_is_kept => {
+      tab.visit("/?cave={held_word()}")
+      build_at_odd_times(tab, pieces, edit dice)
+      tune = loop_heard(tab, 32)
+      keep(tab)
+      expect loop_heard(tab, 32) == tune
+    }
+  }
+
   tab.reload()
   expect loop_heard(tab, 32) == tune
 }
