@@ -1,4 +1,5 @@
 // A cave with its water running.
+import json { Json }
 import ./cavern { Cell }
 import ./floor { Floor }
 import ./landing
@@ -8,6 +9,11 @@ import ./water { Strike, Water, cups_keep_their_water, drops_fall_on, only_the_r
 
 // The part of a grotto that's made of stone.
 pub data Cave { layout: Layout = Layout(), floor: Floor = Floor(), spires: Spires = Spires() }
+
+// All that decides what a held cave plays, besides its stone. `beat` is how far the leak is between
+// two drips, in ticks.
+pub data Tune { water: Water = Water(), beat: Int = 0 }
+Tune is Json
 
 pub type Grotto {
   pub readonly cave: Cave,
@@ -28,6 +34,30 @@ pub fn Grotto.new(take cave: Cave) -> Grotto {
   cave.floor.fit(cave.layout)
   cave.spires.fit(cave.layout)
   Grotto { cave, water: Water(), leaked: 0, ticks: 0 }
+}
+
+pub fn Grotto.tune(self) -> Tune {
+  Tune { water: @water, beat: @ticks % @cave.layout.leak.ticks_apart }
+}
+
+// A held cave goes on from its tune. A growing one starts dry, as does one that the tune can't be
+// from.
+pub fn Grotto.resume(cave: Cave, tune: Tune) -> Grotto {
+  claim identical(result.cave, Grotto(cave).cave)
+  claim if not cave.layout.is_growing and tune.is_possible_in(cave.layout) {
+    identical(result.tune(), tune)
+  } else {
+    identical(result, Grotto(cave))
+  }
+
+  dry = Grotto(cave)
+  if cave.layout.is_growing or not tune.is_possible_in(cave.layout) { return dry }
+  Tune { water, beat } = tune
+  Grotto { ..dry, water, leaked: water.falling.size + water.held() + water.drained, ticks: beat }
+}
+
+fn Tune.is_possible_in(self, layout: Layout) -> Bool {
+  0 <= @beat < layout.leak.ticks_apart and @water.is_possible_in(layout)
 }
 
 pub fn Grotto.tick(edit self) -> List<Strike> {

@@ -1,4 +1,5 @@
 // Where each drop is, and what happens when it lands on something.
+import json { Json }
 import ./cavern { Cavern, Cell }
 import ./floor { Floor, Height }
 import ./landing
@@ -10,9 +11,11 @@ pub const ticks_per_row = 2
 
 // What a drop has just left. A `spill` is from a cup that lost its water without tipping.
 pub type Source = leak | air | ledge | cup | spill | hollow
+Source is Json
 
 // A drop that's falling from one cell to another, in the row below.
 pub data Drop { from: Cell, to: Cell, source: Source, ticks_left: Int = ticks_per_row }
+Drop is Json
 
 // A `crumble` is a spire's, and comes as well as the strike of the drop that brought it down.
 pub type Impact =
@@ -28,11 +31,14 @@ pub data Strike { cell: Cell, impact: Impact }
 
 pub type Water {
   pub readonly falling: List<Drop>,
-  pub readonly drained: Int,
+  pub readonly drained: Int = 0,
   levels: Map<Cell, Size>,
   // The two-way ledges whose next drop goes to the right.
   leaning_right: Set<Cell>,
 }
+
+// The count of drained drops starts again at each load.
+pub Water is Json { skip drained }
 
 pub fn Water.new() -> Water {
   Water { falling: [], drained: 0, levels: Map(), leaning_right: Set() }
@@ -67,6 +73,23 @@ pub spec fn Drop.is_in(self, cavern: Cavern) -> Bool {
 
 pub spec fn Water.is_in(self, cavern: Cavern) -> Bool {
   every drop in @falling { drop.is_in(cavern) }
+}
+
+// Whether water that was saved could have been running in this layout.
+pub fn Water.is_possible_in(self, layout: Layout) -> Bool {
+  claim if result { @fits(layout) and @is_in(layout.cavern) }
+
+  @levels.all((cell, level) => can_hold(layout, cell, level))
+    and @falling.all(drop => drop.is_possible_in(layout.cavern))
+}
+
+fn Drop.is_possible_in(self, cavern: Cavern) -> Bool {
+  // No drop waits longer than the last in the run of a cup marked 8.
+  1 <= @ticks_left <= ticks_per_row + 7
+    and -cavern.reach <= @to.column <= cavern.reach
+    and 0 <= @to.row <= cavern.rows
+    and @to.column - 1 <= @from.column <= @to.column + 1
+    and @from.row == @to.row - 1
 }
 
 pub fn Water.drip(edit self) { @fall(Cell { column: 0, row: -1 }, :leak) }

@@ -2,7 +2,7 @@
 import browser
 import storage
 import ../rules/floor { Floor }
-import ../rules/grotto { Cave, Grotto }
+import ../rules/grotto { Cave, Grotto, Tune }
 import ../rules/history { Change, History }
 import ../rules/layout { Layout, Refusal }
 import ../rules/saves { Save, Stamp }
@@ -23,6 +23,9 @@ live saved_spires =
 live saved_stamp =
   storage.slot("stamp", Stamp {}, shows_notice: false, on.outside_change: catch_up())
 
+// Each tab runs its own water. Only the one that changes the cave saves it, and only a load reads it.
+live saved_tune = storage.slot("tune", Tune {})
+
 // What this tab last wrote or read, by which it can tell what another has done since.
 var seen = latest_save()
 
@@ -31,7 +34,7 @@ var has_slept = false
 
 const ticks_between_saves = 50
 
-pub var current = Grotto(Cave { ..@seen.cave, spires: read_spires() })
+pub var current = Grotto.resume(Cave { ..@seen.cave, spires: read_spires() }, @saved_tune.value)
 
 // The water changes on every tick. Views that read only these aren't drawn again for that.
 pub live layout = @current.cave.layout
@@ -50,7 +53,7 @@ pub live visiting = @visit?.title
 
 pub fn tick() -> List<Strike> {
   strikes = @current.tick()
-  if @visit is none and @current.ticks % ticks_between_saves == 0 {
+  if @current.ticks % ticks_between_saves == 0 {
     catch_up()
     save_stalagmites()
   }
@@ -68,6 +71,7 @@ pub fn change(make_change: fn(edit Cave) fails Refusal, is_replacement: Bool = f
     return
   }
 
+  if cave == before { return save_stalagmites() }
   adopt(Change { cave, is_replacement })
   @history.record(before, Change { cave: @current.cave, is_replacement })
 }
@@ -90,10 +94,14 @@ pub fn go_forward() {
 
 fn adopt(step: Change) {
   @current.rebuild(step.cave)
-  if @visit is none {
-    @saved_layout.set(@layout)
-    save_stalagmites(is_replacement: step.is_replacement)
-  }
+  save_cave(step.is_replacement)
+}
+
+fn save_cave(is_replacement: Bool) {
+  if @visit is not none { return }
+  @saved_layout.set(@layout)
+  if not @layout.is_growing { @saved_tune.set(@current.tune()) }
+  save_stalagmites(is_replacement: is_replacement)
 }
 
 // The slot refuses a count that's out of range, and this refuses one that has no piece to stand on.
@@ -102,6 +110,7 @@ fn read_spires() -> Spires {
 }
 
 fn save_stalagmites(is_replacement: Bool = false) {
+  if @visit is not none { return }
   @saved_floor.set(@floor)
   @saved_spires.set(@spires)
   @saved_stamp.set(Stamp { number: @seen.stamp.number + 1, is_replacement })
@@ -135,10 +144,13 @@ pub fn go_home() {
   @history = ended.home_history
 }
 
+// The water comes too, so the tune plays on.
 pub fn keep_visited() {
-  visited = copy @current.cave
-  go_home()
-  change((edit cave) => cave = visited, is_replacement: true)
+  catch_up()
+  ended = @visit.take() else return
+  @history = ended.home_history
+  @history.record(ended.home.cave, Change { cave: @current.cave, is_replacement: true })
+  save_cave(true)
 }
 
 task notice_freezing { document.on("freeze", _ => @has_slept = true) }

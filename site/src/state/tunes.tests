@@ -1,6 +1,7 @@
 // With growth off, a cave's tune outlasts Keep and a reload.
+import json
 import random
-import test_tabs { BrowserTab, becomes_true, open_tab, wait }
+import test_tabs { BrowserTab, becomes_true, css, open_tab, wait }
 import ../helpers { FakeSpeaker, aim, keep, press_all, tally }
 import ../rules/grotto { Cave }
 import ../rules/link
@@ -128,4 +129,34 @@ test "a reload plays the tune of the tab where the cave was last changed, howeve
 
   tab.reload()
   expect loop_heard(tab, 32) == tune
+}
+
+const dry: List<Text> = ["0", "0", "0", "0"]
+
+test "a held cave starts dry if it was saved with no tune, or with one that it can't have played" {
+  (level, row, ticks_left, beat, figures) = each(
+    (1, 1, 2, 7, ["1", "1", "0", "2"]),
+    (2, 1, 2, 7, dry),
+    (-1, 1, 2, 7, dry),
+    (1, 8, 2, 7, dry),
+    (1, -5, 2, 7, dry),
+    (1, 1, 10, 7, dry),
+    (1, 1, 2, 8, dry),
+  )
+  tab = open_tab("/?cave=2acaddj0000000000000000000000000000000000000000000000000")
+  keep(tab)
+  drop = json.fill(
+    `{"from": {"column": 0, "row": ?}, "to": {"column": 0, "row": ?}, "source": "air", "ticks_left": ?}`,
+    row - 1,
+    row,
+    ticks_left,
+  )
+  cup = json.fill(`[{"column": 0, "row": 3}, ?]`, level)
+  water = `{"falling": [` + drop + `], "levels": [` + cup + `], "leaning_right": []}`
+  tab.store(:local, "tune", `{"water": ` + water + `, "beat": ` + "{beat}" + "}")
+  tab.reload()
+  expect tally(tab) == figures
+  tab.store(:local, "tune", none)
+  tab.reload()
+  expect tally(tab) == dry and tab.count(css("#cave .cup")) == 1
 }
