@@ -1,36 +1,11 @@
 #!/usr/bin/env python3
 """Freezes a tab of the built site in Chromium while another goes on, and then wakes it."""
 
-import json
 import os
-import sys
 import time
 
 from devtools import Tab, chromium, serve
-
-PRESS = """(key => document.querySelector("#cave")
-  .dispatchEvent(new KeyboardEvent("keydown", { key, bubbles: true, cancelable: true })))"""
-FIND = """(label => [...document.querySelectorAll("button")]
-  .find(it => (it.ariaLabel ?? it.textContent.trim()) === label))"""
-
-
-def wait_until(tab, condition):
-    deadline = time.monotonic() + 30
-    while not tab.evaluate(f"Boolean({condition})"):
-        if time.monotonic() > deadline:
-            sys.exit(f"This never came true: {condition}")
-        time.sleep(0.05)
-
-
-def click(tab, label):
-    wait_until(tab, f"{FIND}({json.dumps(label)})")
-    tab.evaluate(f"{FIND}({json.dumps(label)}).click()")
-
-
-def press(tab, keys):
-    wait_until(tab, 'document.querySelector("#cave")')
-    for key in keys.split():
-        tab.evaluate(f"{PRESS}({json.dumps(key)})")
+from player import click, press, wait_until
 
 
 def expect_shown(tab, row, text):
