@@ -1,15 +1,19 @@
 #!/usr/bin/env python3
 """Refuses the built site the clipboard, and checks the message that shows the link instead."""
 
+import json
 import os
 
 from devtools import Tab, chromium, serve
-from player import click, wait_until
+from player import FIND, click, wait_until
 
 EMPTY_NOOK = "2aca0" + "000" * 15
+STONES = [column + row + "d" for column in "abcdefghijklmno" for row in "abcdefghijk"]
+FULL_CATHEDRAL = "2eca" + "".join(STONES) + "0" + "000" * (len(STONES) + 15)
 
 MESSAGES = """[...document.querySelectorAll(".toast")]
   .filter(it => it.textContent.includes("?cave="))"""
+TEXT = f"{MESSAGES}[0].firstElementChild"
 CROSS = f'{MESSAGES}[0].querySelector("[aria-label=Dismiss]")'
 IS_IN_VIEW = """(it => {
   const box = it.getBoundingClientRect();
@@ -22,20 +26,37 @@ def middle_of(tab, element):
     return {"x": box["x"] + box["width"] / 2, "y": box["y"] + box["height"] / 2}
 
 
-def click_at(tab, point):
+def click_at(tab, point, count=1):
     for kind in ["mousePressed", "mouseReleased"]:
-        tab.call("Input.dispatchMouseEvent", type=kind, button="left", clickCount=1, **point)
+        tab.call("Input.dispatchMouseEvent", type=kind, button="left", clickCount=count, **point)
 
 
-def check(tab, address, width, height):
+def touch_at(tab, point):
+    tab.call("Input.dispatchTouchEvent", type="touchStart", touchPoints=[point])
+    tab.call("Input.dispatchTouchEvent", type="touchEnd", touchPoints=[])
+
+
+def check(tab, address, width, height, presses, press_at):
     size = {"width": width, "height": height, "deviceScaleFactor": 1, "mobile": False}
     tab.call("Emulation.setDeviceMetricsOverride", **size)
     tab.open(address)
     click(tab, "Pause")
-    click(tab, "Copy a link to this cave")
-    wait_until(tab, f"{MESSAGES}.length && !{MESSAGES}[0].getAnimations().length")
-    wait_until(tab, f"[...{MESSAGES}, {CROSS}].every({IS_IN_VIEW})")
-    click_at(tab, middle_of(tab, CROSS))
+    for _ in range(presses):
+        click(tab, "Copy a link to this cave")
+        wait_until(tab, f"{MESSAGES}.length && !{FIND}('Copy a link to this cave').ariaDisabled")
+    wait_until(tab, f"{MESSAGES}.length === 1 && !{MESSAGES}[0].getAnimations().length")
+    wait_until(tab, f"[...{MESSAGES}, {TEXT}, {CROSS}].every({IS_IN_VIEW})")
+
+    # The whole link is there, the wheel reaches its end, and clicks select it.
+    wait_until(tab, f"{TEXT}.textContent.endsWith({json.dumps(address)})")
+    wait_until(tab, f"{TEXT}.scrollWidth <= {TEXT}.clientWidth")
+    middle = middle_of(tab, TEXT)
+    tab.call("Input.dispatchMouseEvent", type="mouseWheel", deltaX=0, deltaY=5000, **middle)
+    wait_until(tab, f"{TEXT}.scrollTop + {TEXT}.clientHeight >= {TEXT}.scrollHeight - 1")
+    click_at(tab, middle, count=3)
+    wait_until(tab, f"getSelection().toString().includes({json.dumps(address)})")
+
+    press_at(tab, middle_of(tab, CROSS))
     wait_until(tab, f"!{MESSAGES}.length")
 
 
@@ -44,8 +65,12 @@ def main():
     with chromium() as browser:
         permission = {"name": "clipboard-write"}
         browser.call("Browser.setPermission", permission=permission, setting="denied")
-        check(Tab(browser), f"{origin}/?cave={EMPTY_NOOK}", 1280, 800)
-        print("ok: the message can be closed")
+        tab = Tab(browser)
+        for word in [EMPTY_NOOK, FULL_CATHEDRAL]:
+            for width, height in [(1280, 800), (390, 800), (320, 568), (568, 320)]:
+                for presses, press_at in [(1, click_at), (3, touch_at)]:
+                    check(tab, f"{origin}/?cave={word}", width, height, presses, press_at)
+                print(f"ok: a link of {len(word)} letters at {width} by {height}", flush=True)
 
 
 if __name__ == "__main__":
