@@ -54,8 +54,11 @@ h1 { font-size: 2rem; font-weight: 400; font-style: italic; line-height: 1.05; c
 .choices > button { flex: auto; min-width: 0; padding-inline: 0 }
 .elsewhere { display: grid; gap: 0.25rem; margin-top: auto }
 
-/* A hint that replaces itself has to have a button, and has no use for it (src/state/hints.stet). */
+/* A message that replaces itself has to have a button, and has no use for it (src/state/hints.stet). */
 .toast button:empty, .toast button:empty + kbd { display: none }
+
+/* A link is one long word, so it's broken anywhere, and scrolls beside the message's cross. */
+.toast > :first-child { max-height: 40dvh; overflow-y: auto; overflow-wrap: anywhere; overscroll-behavior: contain }
 
 /* On a narrow screen the cave comes first, with Pause and the tools right under it. */
 @media (width < 62rem) {

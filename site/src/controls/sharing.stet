@@ -4,20 +4,25 @@ import icons { Icon }
 import router
 import widgets/toasts
 import ../rules/link
+import ../state/hints
 import ../state/session
 import ./visiting
 
 pub view ShareButton() {
-  <button on.click={await copy_link()}><Icon name={icons.link}/>"Copy a link to this cave"</button>
+  <button on.click={copy_link()}><Icon name={icons.link}/>"Copy a link to this cave"</button>
 }
 
-fn copy_link() {
+// Copies of a long link would stack up out of the window, so each try replaces the last one's
+// message.
+action copy_link() {
+  restart if running
+
   word = link.encode(session.current.cave)
   address = "{window.location.origin}{window.location.pathname}?cave={word}"
   if await Clipboard.write(address) {
     toasts.show("The link is copied.")
   } else {
-    toasts.show("This browser wouldn’t copy it. The link is {address}", duration: 0s)
+    await hints.show_replaceable("This browser wouldn’t copy it. The link is {address}", 0s)
   }
 }
 

@@ -14,18 +14,18 @@ pub fn explain(refusal: Refusal) {
 action hint_full_grown() {
   restart if running
 
-  await show_replaceable(:full_grown)
+  await show_replaceable(reason_for(:full_grown), 5s)
 }
 
 action hint_fully_pared() {
   restart if running
 
-  await show_replaceable(:fully_pared)
+  await show_replaceable(reason_for(:fully_pared), 5s)
 }
 
 // Only a toast with a button goes when its caller is stopped. style.css hides the empty button.
-fn show_replaceable(refusal: Refusal) {
-  _ = await toasts.show_with_button(reason_for(refusal), "", duration: 5s)
+pub fn show_replaceable(text: Str, duration: Duration) {
+  _ = await toasts.show_with_button(text, "", duration: duration)
 }
 
 table reason_for(refusal: Refusal) -> Str {

@@ -23,7 +23,8 @@ live saved_spires =
 live saved_stamp =
   storage.slot("stamp", Stamp {}, shows_notice: false, on.outside_change: catch_up())
 
-// Each tab runs its own water. Only the one that changes the cave saves it, and only a load reads it.
+// Each tab runs its own water. Only the one that changes the cave saves it, and only a load reads
+// it.
 live saved_tune = storage.slot("tune", Tune {})
 
 // What this tab last wrote or read, by which it can tell what another has done since.
