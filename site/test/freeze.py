@@ -2,7 +2,6 @@
 """Freezes a tab of the built site in Chromium while another goes on, and then wakes it."""
 
 import os
-import time
 
 from devtools import Tab, chromium, serve
 from player import click, press, wait_until
@@ -19,6 +18,10 @@ def saved_count(tab):
     return standing[0][1]["count"] if standing else 0
 
 
+def wait_for_drops(tab, count):
+    wait_until(tab, f'document.querySelector(".tally .total dd")?.textContent >= {count}')
+
+
 def set_state(tab, state):
     tab.call("Page.setWebLifecycleState", state=state)
 
@@ -28,7 +31,7 @@ def wakes_to_a_cave_that_another_tab_kept(frozen, origin):
     set_state(frozen, "frozen")
     other = Tab(frozen.browser)
     other.open(origin)
-    time.sleep(7)
+    wait_for_drops(other, 9)
     other.open(f"{origin}/?cave=2acadcd1130000000000000000000000800000000000000000000000")
     click(other, "Keep this cave")
     click(other, "Replace mine")
@@ -48,12 +51,12 @@ def wakes_to_a_cave_that_another_tab_kept(frozen, origin):
 
 def wakes_to_one_save_that_is_behind_it(frozen, origin):
     press(frozen, "ArrowDown Enter")
-    time.sleep(4)
+    wait_for_drops(frozen, 6)
     press(frozen, "p")
     set_state(frozen, "frozen")
     other = Tab(frozen.browser)
     other.open(origin)
-    time.sleep(2.9)
+    wait_for_drops(other, 3)
     press(other, "p")
     click(other, "Jade")
     count = saved_count(other)
