@@ -1,5 +1,7 @@
 # Reviews
 
+The four bugs below have since been fixed, and so has the held tune that changed. README.md says what holds today.
+
 ## 2027-01-08, of b4b9543
 
 Three bugs, each seen in the built page in Chromium. All are in tabs and Undo, which aren't proved. A cell is (column, row). The cave is a Nook with the steady drip, and a stone is size 4.
