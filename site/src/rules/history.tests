@@ -158,6 +158,9 @@ test "a cave that was replaced comes back exactly, whatever went on in the other
   if after(earlier + [replacement]) == after(earlier) { return }
 
   at_undo = tried_after(earlier + [replacement], away)
+
+  // After 200 more changes, Undo no longer reaches the replacement.
+  if at_undo[earlier.size..].count(step => step == :back) >= 200 { return }
   expect after(at_undo + [Step.back]) == after(earlier)
 
   at_redo = at_undo + [Step.back] + home.filter(is_growth)
