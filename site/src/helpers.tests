@@ -1,3 +1,4 @@
+// What the page tests share: ways to open a tab, to use it, and to read it back.
 import test_tabs { BrowserTab, css, open_tab, wait }
 import ./rules/cavern { Cavern, Cell }
 import ./rules/grotto { Cave }
@@ -6,14 +7,42 @@ import ./rules/sketch { sketch }
 import ./sound/score { Sound }
 import ./sound/speaker { Speaker }
 
-// Opens the page on a visit to this sketch.
-pub fn showing(lines: [Str]) -> BrowserTab {
-  cave = Cave { layout: sketch(lines) }
-  open_tab("/?cave={link.encode(cave)}")
+// The cave in this sketch. `counts` has a column, a row and a count for each piece that isn't bare.
+pub fn cave_of(lines: [Str], counts: [(Int, Int, Int)] = []) -> Cave {
+  var cave = Cave { layout: sketch(lines) }
+  for (column, row, count) in counts {
+    expect cave.spires.set(cave.layout, Cell { column, row }, count)
+  }
+
+  cave
 }
 
-// Falling, held, drained and the total.
-pub fn tally(tab: BrowserTab) -> List<Text> { tab.texts(css(".tally dd")) }
+pub fn address_of(cave: Cave) -> Text { "/?cave={link.encode(cave)}" }
+
+// Opens the page on a visit to this cave.
+pub fn showing(cave: Cave) -> BrowserTab { open_tab(address_of(cave)) }
+
+// One frame a second makes a long wait quick. The tab keeps that rate when it loads another page.
+pub fn slowed(tab: BrowserTab) -> BrowserTab {
+  tab.set_frame_rate(1)
+  tab
+}
+
+// Opens the player's own cave in a slowed tab, and presses these keys in it.
+pub fn slow_tab(keys: Str = "") -> BrowserTab {
+  tab = slowed(open_tab("/"))
+  press_all(tab, keys)
+  tab
+}
+
+// A size 4 hollow in row 3 of the player's own cave, paused after this many rings. The cursor is on
+// its stalagmite.
+pub fn paused_after(rings: Int) -> BrowserTab {
+  tab = slow_tab("down enter up")
+  wait(800ms * rings + 150ms)
+  press_all(tab, "p")
+  tab
+}
 
 pub fn point(tab: BrowserTab, column: Int, row: Int) {
   tab.point_at(css("#cave"), F64(100 * column), F64(100 * row + 50))
@@ -30,11 +59,77 @@ pub fn press_all(tab: BrowserTab, keys: Str) {
   for key in keys.words() { tab.press_in(css("#cave"), key) }
 }
 
+// Moves the keyboard's cursor to this cell.
+pub fn aim(tab: BrowserTab, column: Int, row: Int) {
+  across = if column < 0 { "left " } else { "right " }
+  down = if row < 3 { "up " } else { "down " }
+  press_all(tab, "escape down {across.repeat(column.abs())}{down.repeat((row - 3).abs())}")
+}
+
+pub fn press_at(tab: BrowserTab, column: Int, row: Int, keys: Str) {
+  aim(tab, column, row)
+  press_all(tab, keys)
+}
+
+// Picks up a tool, and one of its choices. This leaves the cursor in row 3 under the leak.
+pub fn choose(tab: BrowserTab, tool: Str, choice: Str) {
+  tab.click(tool)
+  tab.click(choice)
+  press_all(tab, "down")
+}
+
+pub fn choose_example(tab: BrowserTab, title: Str) {
+  tab.click("Visit a grown cave")
+  tab.click(title)
+}
+
+pub fn keep(tab: BrowserTab) {
+  tab.click("Keep this cave")
+  tab.click("Replace mine")
+}
+
+pub fn open_and_keep(tab: BrowserTab, word: Str) {
+  slowed(tab).visit("/?cave={word}")
+  keep(tab)
+}
+
+// Falling, held, drained and the total.
+pub fn tally(tab: BrowserTab) -> List<Text> { tab.texts(css(".tally dd")) }
+
 // The note that's written on each body of hollows.
 pub fn notes(tab: BrowserTab) -> List<Text> { tab.texts(css("#cave .note")) }
 
 // The newest is first.
 pub fn hints_shown(tab: BrowserTab) -> List<Text> { tab.texts(css(".toast > :first-child")) }
+
+// The line under the cave, which says what's at the cursor.
+pub fn readout(tab: BrowserTab) -> Text {
+  [line] = tab.texts(css(".readout")) else panic("the page has one readout")
+  line
+}
+
+// The count of the stalagmite that's at the cursor.
+pub fn count_shown(tab: BrowserTab) -> Int {
+  rest = readout(tab).strip_prefix("A stalagmite of ") else return 0
+  rest.cut(' ').0.to_int() else panic("a count is a number")
+}
+
+// The count of the stalagmite on the piece at this cell.
+pub fn count_on(tab: BrowserTab, column: Int, row: Int) -> Int {
+  aim(tab, column, row - 1)
+  count_shown(tab)
+}
+
+// Copies a link to the cave, and returns the word at its end.
+pub fn copied_word(tab: BrowserTab) -> Text {
+  tab.click("Copy a link to this cave")
+  (tab.copied() else "").cut('=').1 else panic("no link was copied")
+}
+
+// The cave that's on the screen, with every count, as its link gives it.
+pub fn cave_shown(tab: BrowserTab) -> Cave {
+  link.decode(copied_word(tab)) else panic("the copied link is damaged")
+}
 
 pub shared type FakeSpeaker {
   pub sounds: List<Sound> = [],
@@ -52,58 +147,4 @@ pub FakeSpeaker is Speaker {
   fn play_tick(edit self, sounds: [Sound], _gap: Duration) { @sounds.extend(sounds) }
 
   fn play_now(edit self, sound: Sound) { @sounds.push(sound) }
-}
-
-// A size 4 hollow in row 3 of the player's own cave, paused after this many rings. The cursor is on
-// its stalagmite.
-pub fn paused_after(rings: Int) -> BrowserTab {
-  tab = open_tab("/")
-  tab.set_frame_rate(1)
-  press_all(tab, "down enter up")
-  wait(800ms * rings + 150ms)
-  press_all(tab, "p")
-  tab
-}
-
-// The count of the stalagmite that's at the cursor.
-pub fn count_shown(tab: BrowserTab) -> Int {
-  rest = tab.texts(css(".readout"))[0].strip_prefix("A stalagmite of ") else return 0
-  rest.cut(' ').0.to_int() else panic("a count is a number")
-}
-
-// Opens the page on a visit to this sketch, with a stalagmite on the piece at this cell.
-pub fn showing_grown(lines: [Str], column: Int, row: Int, count: Int) -> BrowserTab {
-  var cave = Cave { layout: sketch(lines) }
-  expect cave.spires.set(cave.layout, Cell { column, row }, count)
-  open_tab("/?cave={link.encode(cave)}")
-}
-
-// Moves the keyboard's cursor to this cell.
-pub fn aim(tab: BrowserTab, column: Int, row: Int) {
-  across = if column < 0 { "left " } else { "right " }
-  down = if row < 3 { "up " } else { "down " }
-  press_all(tab, "escape down {across.repeat(column.abs())}{down.repeat((row - 3).abs())}")
-}
-
-// The count of the stalagmite on the piece at this cell.
-pub fn count_on(tab: BrowserTab, column: Int, row: Int) -> Int {
-  aim(tab, column, row - 1)
-  count_shown(tab)
-}
-
-pub fn keep(tab: BrowserTab) {
-  tab.click("Keep this cave")
-  tab.click("Replace mine")
-}
-
-pub fn open_and_keep(tab: BrowserTab, word: Str) {
-  tab.visit("/?cave={word}")
-  tab.set_frame_rate(1)
-  keep(tab)
-}
-
-// The cave that's on the screen, with every count, as its link gives it.
-pub fn cave_shown(tab: BrowserTab) -> Cave {
-  tab.click("Copy a link to this cave")
-  link.decode((tab.copied() else "").cut('=').1 else "") else panic("no link was copied")
 }

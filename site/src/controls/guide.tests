@@ -5,20 +5,20 @@ import ../sound/speaker { Speaker }
 test "the guide tells what a hollow would ring before it's set down" with test_tabs {
   tab = open_tab("/")
   tap(tab, 0, 2)
-  expect tab.texts(css(".readout")) == ["A hollow of size 4 rings D5."]
+  expect helpers.readout(tab) == "A hollow of size 4 rings D5."
   expect tab.has_text(css(".suggestion"), "Now choose the ledge")
   tab.click("2")
   point(tab, 1, 2)
-  expect tab.texts(css(".readout"))
-    == ["If you set it here: A hollow of size 2, joined into one of size 6, rings A4."]
+  expect helpers.readout(tab)
+    == "If you set it here: A hollow of size 2, joined into one of size 6, rings A4."
 }
 
 test "the guide follows a stalagmite through each tool, and Undo"
     with test_tabs, Speaker = FakeSpeaker {} {
   set_time_limit(120s)
   tab = paused_after(130)
-  expect tab.texts(css(".readout"))
-    == ["A stalagmite of 130 drops. It crumbles at 230. A piece here would snap it off."]
+  expect helpers.readout(tab)
+    == "A stalagmite of 130 drops. It crumbles at 230. A piece here would snap it off."
 
   // These chisel it, set a cup on it and take that away, and carry the hollow a column over.
   for (keys, undoing) in [

@@ -1,5 +1,5 @@
 import test_tabs { css, open_tab }
-import ../helpers { FakeSpeaker, notes, point, press_all, tap }
+import ../helpers { FakeSpeaker, notes, point, press_all, readout, tap }
 import ../sound/speaker { Speaker }
 
 with test_tabs, Speaker = FakeSpeaker {}
@@ -11,7 +11,7 @@ test "a cave can be built with the keyboard alone" {
   press_all(tab, "shift+left")
   expect notes(tab) == ["E4"]
   press_all(tab, "delete 3 space")
-  expect notes(tab) == ["D5"] and tab.texts(css(".readout")) == ["A cup that tips on drop 3."]
+  expect notes(tab) == ["D5"] and readout(tab) == "A cup that tips on drop 3."
   press_all(tab, "ctrl+z ctrl+z")
   expect notes(tab) == ["E4"]
   press_all(tab, "ctrl+shift+z p")
@@ -26,7 +26,7 @@ test "a carried piece stops at the wall, and the cursor stays with one that's bl
   )
   expect tab.attribute(css(".note"), "transform") == "translate(-300 450)"
   press_all(tab, "right 3 enter shift+left")
-  expect tab.texts(css(".readout")) == ["A cup that tips on drop 3."]
+  expect readout(tab) == "A cup that tips on drop 3."
 }
 
 test "Escape cancels a drag" {

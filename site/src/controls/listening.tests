@@ -1,5 +1,5 @@
 import test_tabs { open_tab }
-import ../helpers { FakeSpeaker }
+import ../helpers { FakeSpeaker, cave_of, showing }
 import ../sound/speaker { Speaker }
 
 with test_tabs, Speaker = FakeSpeaker {}
@@ -26,7 +26,7 @@ test "the switch is undone, saved and shared between tabs, and Start over turns 
 }
 
 test "a phone shows the switch and Pause without scrolling, at home or on a visit" {
-  tab = if each(true, false) { open_tab("/") } else { helpers.showing(["a"]) }
+  tab = if each(true, false) { open_tab("/") } else { showing(cave_of(["a"])) }
   tab.resize(390, 800)
   for control in ["Pause", "Let it grow"] {
     box = tab.bounding_box(control)

@@ -1,5 +1,5 @@
 import test_tabs { css, open_tab, wait }
-import ../helpers { FakeSpeaker, notes, tally, tap }
+import ../helpers { FakeSpeaker, notes, slow_tab, tally, tap }
 import ../sound/speaker { Speaker }
 
 with test_tabs, Speaker = FakeSpeaker {}
@@ -25,8 +25,7 @@ test "the cavern won't close over a piece, and says why" {
 
 test "the leak drips as often as it says" {
   set_time_limit(120s)
-  tab = open_tab("/")
-  tab.set_frame_rate(1)
+  tab = slow_tab()
   (button, presses, count) =
     each(("Faster leak", 2, 150), ("Slower leak", 1, 50), ("Slower leak", 2, 30))
   for _ in 0..presses { tab.click(button) }

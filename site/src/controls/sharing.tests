@@ -1,5 +1,5 @@
-import test_tabs { BrowserTab, open_tab }
-import ../helpers { FakeSpeaker, count_shown, notes, paused_after, press_all }
+import test_tabs { open_tab }
+import ../helpers { FakeSpeaker, copied_word, count_shown, keep, notes, paused_after, press_all }
 import ../sound/speaker { Speaker }
 
 with test_tabs, Speaker = FakeSpeaker {}
@@ -21,11 +21,6 @@ test "a damaged link says so" {
   expect tab.is_visible("That link is damaged, so this is your own cave.")
 }
 
-fn copied_word(tab: BrowserTab) -> Text {
-  tab.click("Copy a link to this cave")
-  (tab.copied() else "").cut('=').1 else panic("no link was copied")
-}
-
 test "a link carries the switch and every count, and the friend can keep them" {
   set_time_limit(120s)
   tab = paused_after(130)
@@ -34,8 +29,7 @@ test "a link carries the switch and every count, and the friend can keep them" {
   friend = open_tab("/?cave={word}", browser: "friend")
   press_all(friend, "down up")
   expect count_shown(friend) == 130 and not friend.is_checked("Let it grow")
-  friend.click("Keep this cave")
-  friend.click("Replace mine")
+  keep(friend)
   for slot in ["layout", "floor", "spires"] {
     expect friend.stored(:local, slot) == tab.stored(:local, slot)
   }

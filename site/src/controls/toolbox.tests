@@ -1,5 +1,8 @@
 import test_tabs { BrowserTab, css, open_tab, wait }
-import ../helpers { FakeSpeaker, count_shown, hints_shown, notes, paused_after, press_all, tally }
+import ../helpers {
+  FakeSpeaker, choose, count_shown, hints_shown, notes, paused_after, press_all, readout, slow_tab,
+  tally, tap,
+}
 import ../rules/tuning { note_name }
 import ../sound/speaker { Speaker }
 
@@ -7,31 +10,14 @@ with test_tabs, Speaker = FakeSpeaker {}
 
 const too_low = "That piece can go no lower. Stones stop at size 1, and cups at 2."
 
-// An empty cave, paused before its first drop, with the cursor in row 3 under the leak.
-fn still_cave() -> BrowserTab {
-  tab = open_tab("/")
-  tab.set_frame_rate(1)
-  press_all(tab, "p down")
-  tab
-}
-
-// This leaves the cursor in row 3 under the leak.
-fn choose(tab: BrowserTab, tool: Str, choice: Str) {
-  tab.click(tool)
-  tab.click(choice)
-  press_all(tab, "down")
-}
-
 fn chosen(tab: BrowserTab) -> List<Text> { tab.texts(css(".forms [aria-pressed=true]")) }
-
-fn readout(tab: BrowserTab) -> Text { tab.texts(css(".readout")).join("") }
 
 fn rings() -> List<Text> {
   Speaker.sounds.filter(sound => sound.timbre == :bell).map(sound => note_name(sound.note))
 }
 
 test "the chisel begins with Remove, and its Pare is neither lost to another tool nor used by it" {
-  tab = still_cave()
+  tab = slow_tab("p down")
   tab.click("Chisel")
   expect tab.texts(css(".forms button")) == ["Remove", "Pare"] and chosen(tab) == ["Remove"]
   tab.click("Pare")
@@ -43,8 +29,7 @@ test "the chisel begins with Remove, and its Pare is neither lost to another too
 }
 
 test "with Pare chosen, Enter and a tap pare, and the other ways to remove still do" {
-  tab = still_cave()
-  press_all(tab, "enter")
+  tab = slow_tab("p down enter")
   choose(tab, "Chisel", "Pare")
   press_all(tab, "3 4 enter")
   for key in ["delete", "backspace"] {
@@ -54,14 +39,14 @@ test "with Pare chosen, Enter and a tap pare, and the other ways to remove still
     press_all(tab, "ctrl+z")
   }
 
-  helpers.tap(tab, 0, 3)
+  tap(tab, 0, 3)
   expect notes(tab) == ["G5"]
   tab.right_click(css("#cave"))
   expect notes(tab) == []
   tab.click("Undo")
   tab.click("Remove")
   expect notes(tab) == ["G5"]
-  helpers.tap(tab, 0, 3)
+  tap(tab, 0, 3)
   expect notes(tab) == []
 }
 
@@ -83,8 +68,7 @@ test "a pared stone sounds its new note, and keeps its count through Undo, Redo 
 }
 
 test "paring one stone retunes all that it's joined to" {
-  tab = still_cave()
-  press_all(tab, "enter right enter")
+  tab = slow_tab("p down enter right enter")
   expect notes(tab) == ["E4"]
   choose(tab, "Chisel", "Pare")
   press_all(tab, "right enter")
@@ -98,8 +82,7 @@ test "paring one stone retunes all that it's joined to" {
 
 // A cup marked 6 over a size 4 hollow, paused when it holds this many. Pare is aimed at the cup.
 fn cup_holding(drops: Int) -> BrowserTab {
-  tab = still_cave()
-  press_all(tab, "enter")
+  tab = slow_tab("p down enter")
   choose(tab, "Cup", "6")
   press_all(tab, "up up enter p")
   wait(800ms * drops + 150ms)
@@ -140,7 +123,7 @@ test "a cup that's pared down to what it holds spills, and counts afresh to its 
 }
 
 test "a piece that can go no lower sounds, gets one hint, and leaves nothing to undo" {
-  tab = still_cave()
+  tab = slow_tab("p down")
   choose(tab, "Cup", "2")
   press_all(tab, "right right up up enter")
   choose(tab, "Hollow", "1")
@@ -158,8 +141,7 @@ test "a piece that can go no lower sounds, gets one hint, and leaves nothing to 
 
 test "paring a ledge, a stalagmite or open air does nothing, in silence" {
   set_time_limit(120s)
-  tab = still_cave()
-  press_all(tab, "2 up enter p")
+  tab = slow_tab("p down 2 up enter p")
   wait(800ms * 100)
   choose(tab, "Chisel", "Pare")
   press_all(tab, "p")
@@ -183,7 +165,7 @@ test "paring a ledge, a stalagmite or open air does nothing, in silence" {
 }
 
 test "a paring that changes nothing leaves Redo as it was" {
-  tab = still_cave()
+  tab = slow_tab("p down")
   choose(tab, "Hollow", "1")
   press_all(tab, "enter enter ctrl+z")
   choose(tab, "Chisel", "Pare")

@@ -1,5 +1,8 @@
 import test_tabs { BrowserTab, open_blank_tab, open_tab, wait }
-import ../helpers { FakeSpeaker, cave_shown, count_on, notes, open_and_keep, press_all }
+import ../helpers {
+  FakeSpeaker, cave_of, cave_shown, choose_example, count_on, notes, open_and_keep, press_all,
+  showing, slow_tab,
+}
 import ../rules/floor { Floor }
 import ../sound/speaker { Speaker }
 
@@ -8,17 +11,10 @@ with test_tabs, Speaker = FakeSpeaker {}
 const staircase: List<Text> = ["A5", "F♯5", "G5", "D5", "C5", "A4", "G4", "D4", "A3"]
 
 fn visiting_from_one_hollow() -> BrowserTab {
-  tab = open_tab("/")
-  tab.set_frame_rate(1)
-  press_all(tab, "down enter")
+  tab = slow_tab("down enter")
   choose_example(tab, "The Jade Staircase")
   expect notes(tab) == staircase and tab.is_disabled("Undo")
   tab
-}
-
-fn choose_example(tab: BrowserTab, title: Str) {
-  tab.click("Visit a grown cave")
-  tab.click(title)
 }
 
 test "nothing done on a visit touches the player's own cave" {
@@ -48,8 +44,7 @@ test "a visited cave is kept only once that's confirmed" {
 
 test "keeping a cave can be undone" {
   tab = visiting_from_one_hollow()
-  tab.click("Keep this cave")
-  tab.click("Replace mine")
+  helpers.keep(tab)
   expect not tab.is_visible("Back to mine")
   tab.click("Undo")
   expect notes(tab) == ["D5"]
@@ -79,7 +74,7 @@ test "what was built on a visit isn't thrown away without a question" {
 
 test "the browser asks before a reload just if a visited cave has been changed" {
   (keys, count) = each(("down", 0), ("down enter", 1), ("down enter ctrl+z", 0))
-  tab = helpers.showing(["a"])
+  tab = showing(cave_of(["a"]))
   press_all(tab, keys)
   tab.reload()
   expect tab.browser_messages().size == count

@@ -1,5 +1,5 @@
 import test_tabs { BrowserTab, css, wait }
-import ../helpers { showing, showing_grown }
+import ../helpers { cave_of, showing }
 
 with test_tabs
 
@@ -13,7 +13,7 @@ fn drop_place(tab: BrowserTab) -> (F64, F64) {
 }
 
 test "a drop glides between ticks, and leaves a ledge on the side that it leaned to" {
-  tab = showing(["^"])
+  tab = showing(cave_of(["^"]))
   expect tab.count(css("#cave .leans-right")) == 0
 
   // It's in row 1 at 0.5 s, and now a quarter of the way to row 2, less up to a frame.
@@ -24,7 +24,7 @@ test "a drop glides between ticks, and leaves a ledge on the side that it leaned
 }
 
 test "only the hollow that's struck lights up, and only the pool ripples" {
-  tab = showing(["a.a.."])
+  tab = showing(cave_of(["a.a.."]))
   wait(250ms)
   expect tab.count(css(".flash")) == 0
   wait(100ms)
@@ -37,7 +37,7 @@ test "only the hollow that's struck lights up, and only the pool ripples" {
 test "a drop comes down onto a stalagmite's tip, and splashes there" {
   // The stone's own top is at 120, where a drop would land at 0.5 s.
   (count, tip, lands_at) = each((30, 95, 500ms), (60, 70, 400ms), (90, 45, 400ms), (229, 20, 300ms))
-  tab = showing_grown([".", "d"], 0, 1, count)
+  tab = showing(cave_of([".", "d"], counts: [(0, 1, count)]))
   wait(lands_at - 1ms)
   expect F64(tip) - 13.0 < drop_place(tab).1 <= F64(tip) and tab.count(css(".spray")) == 0
   wait(2ms)
@@ -45,7 +45,7 @@ test "a drop comes down onto a stalagmite's tip, and splashes there" {
 }
 
 test "a drop off a ledge in the row above reaches the tip in its one tick" {
-  tab = showing_grown([">", "..d"], 1, 1, 120)
+  tab = showing(cave_of([">", "..d"], counts: [(1, 1, 120)]))
   wait(399ms)
   expect drop_place(tab).0 > 80.0
   wait(2ms)

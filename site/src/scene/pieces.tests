@@ -1,10 +1,10 @@
 import test_tabs { css, wait }
-import ../helpers { showing }
+import ../helpers { cave_of, showing }
 
 with test_tabs
 
 test "the water in a cup rises evenly, to the brim just before it tips" {
-  tab = showing(["5"])
+  tab = showing(cave_of(["5"]))
   for share in [0.25, 0.5, 0.75, 1.0] {
     wait(800ms)
     bowl = tab.bounding_box(css("#cave .bowl"))
@@ -16,6 +16,6 @@ test "the water in a cup rises evenly, to the brim just before it tips" {
 }
 
 test "a sloped ledge is drawn with its long side toward where it sheds" {
-  tab = showing(["<", ">"])
+  tab = showing(cave_of(["<", ">"]))
   expect tab.bounding_box(css(".slope-left")).x < tab.bounding_box(css(".slope-right")).x
 }

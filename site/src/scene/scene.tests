@@ -1,5 +1,5 @@
 import test_tabs { css, open_tab, wait }
-import ../helpers { notes, tally, tap }
+import ../helpers { cave_of, notes, showing, tally, tap }
 
 with test_tabs
 
@@ -26,7 +26,7 @@ test "a cup shows its mark and what it holds, and tips on that drop" {
 }
 
 test "a cup that's marked down below what it holds spills, but isn't seen to tip" {
-  tab = helpers.showing(["8"])
+  tab = showing(cave_of(["8"]))
   wait(3750ms)
   tap(tab, 0, 0)
   expect tab.texts(css("#cave .cup")) == ["2"] and tally(tab) == ["5", "0", "0", "5"]

@@ -1,11 +1,10 @@
-import test_tabs { css, open_tab, wait }
-import ../helpers { notes, showing, showing_grown, tap }
+import test_tabs { css, wait }
+import ../helpers { cave_of, notes, showing, slow_tab, tap }
 
 with test_tabs
 
 test "the thirtieth drop raises a stalagmite into the bottom row, and the chisel takes it down" {
-  tab = open_tab("/")
-  tab.set_frame_rate(1)
+  tab = slow_tab()
   tab.set_reduced_motion(true)
   expect tab.count(css(".stalagmite")) == 0
 
@@ -23,7 +22,7 @@ test "the thirtieth drop raises a stalagmite into the bottom row, and the chisel
 }
 
 test "a stalagmite begins under its own drip" {
-  tab = showing([">"])
+  tab = showing(cave_of([">"]))
   wait(2s)
   expect tab.count(css(".stalagmite")) == 1
   expect tab.count(css(`[transform^="translate(100 "] > .stalagmite`)) == 1
@@ -31,7 +30,7 @@ test "a stalagmite begins under its own drip" {
 
 test "a piece's stalagmite is drawn taller as it grows, clear of the note, until it's chiseled" {
   (count, rows) = each((30, 0.25), (60, 0.5), (90, 0.75), (120, 1.0), (220, 1.0))
-  tab = showing_grown([".", "a....", "d"], 0, 2, count)
+  tab = showing(cave_of([".", "a....", "d"], counts: [(0, 2, count)]))
   tab.click("Pause")
   note = tab.bounding_box(css(".note", text: "D5"))
   row_height = note.y - tab.bounding_box(css(".note", text: "A5")).y
@@ -45,7 +44,7 @@ test "a piece's stalagmite is drawn taller as it grows, clear of the note, until
 }
 
 test "a stalagmite crumbles into dust, which settles" {
-  tab = showing_grown([".", "^"], 0, 1, 169)
+  tab = showing(cave_of([".", "^"], counts: [(0, 1, 169)]))
   expect tab.count(css(".spire")) == 1 and tab.count(css(".dust")) == 0
   wait(350ms)
   expect tab.count(css(".spire")) == 0

@@ -1,28 +1,26 @@
 import json { Json }
-import test_tabs { BrowserTab, css, open_blank_tab, open_tab, role, wait }
-import ../helpers { FakeSpeaker, count_shown, notes, paused_after, press_all, tally }
+import test_tabs { BrowserTab, open_blank_tab, open_tab, role, wait }
+import ../helpers {
+  FakeSpeaker, cave_of, cave_shown, choose_example, count_shown, keep, notes, open_and_keep,
+  paused_after, point, press_all, press_at, readout, showing, slow_tab, slowed, tally, tap,
+}
 import ../sound/speaker { Speaker }
 
 with test_tabs, Speaker = FakeSpeaker {}
 
 test "the cave, its stalagmites and the volume outlast a reload" {
   set_time_limit(120s)
-  tab = open_tab("/")
-  tab.set_frame_rate(1)
-  press_all(tab, "down enter right enter")
+  tab = slow_tab("down enter right enter")
   tab.click("Jade")
   tab.type("Volume", "35")
   wait(26s)
   tab.reload()
   expect notes(tab) == ["F♯4"] and tab.value("Volume") == "35"
-  press_all(tab, "4 down down down down")
-  expect tab.texts(css(".readout")) == ["A stalagmite, 1 row tall."]
+  expect under_the_leak(tab) == "A stalagmite, 1 row tall."
 }
 
 test "two running tabs build one cave, and neither undoes the other's work" {
-  (first, second) = (open_tab("/"), open_tab("/"))
-  first.set_frame_rate(1)
-  second.set_frame_rate(1)
+  (first, second) = (slow_tab(), slow_tab())
   press_all(first, "down enter")
   press_all(second, "down right enter")
   wait(6s)
@@ -61,16 +59,10 @@ test "what couldn't be saved isn't undone by reading the older save again" {
   expect notes(tab) == ["G3"] and tab.is_enabled("Undo")
 }
 
-fn slow_tab() -> BrowserTab {
-  tab = open_tab("/")
-  tab.set_frame_rate(1)
-  tab
-}
-
 // Aims the chisel at the bottom row under the leak, and says what's there.
 fn under_the_leak(tab: BrowserTab) -> Text {
   press_all(tab, "4 down down down down")
-  tab.texts(css(".readout")).join("")
+  readout(tab)
 }
 
 test "Undo leaves a stalagmite that has grown since the change" {
@@ -147,11 +139,8 @@ test "the stalagmites keep every drop, whatever is done and undone" {
 test "tabs that take turns grow one floor, even if one begins on a visit" {
   set_time_limit(5m)
   (turns, starts_over) = ([each(0, 1), each(0, 1), each(0, 1)], each(false, true))
-  tabs = [open_tab("/"), helpers.showing([])]
-  for tab in tabs {
-    tab.set_frame_rate(1)
-    tab.click("Pause")
-  }
+  tabs = [slow_tab(), slowed(showing(cave_of([])))]
+  for tab in tabs { tab.click("Pause") }
 
   var expected = 0
   for index, turn in turns {
@@ -173,7 +162,6 @@ test "tabs that take turns grow one floor, even if one begins on a visit" {
 
 fn count_after_reload(tab: BrowserTab) -> Int {
   tab.reload()
-  tab.set_frame_rate(1)
   press_all(tab, "down up")
   count_shown(tab)
 }
@@ -204,7 +192,7 @@ test "a stage that's kept outlasts a reload, and crumbles on time once it's let 
 
 // Opens what the page saved before pieces had stalagmites, and then these, if there are any.
 fn opened_with(spires: Text?) -> BrowserTab {
-  tab = open_blank_tab()
+  tab = slowed(open_blank_tab())
   pieces = [
     `[{"column": 0, "row": 3}, {"hollow": 4}]`,
     `[{"column": 2, "row": 0}, {"ledge": "both"}]`,
@@ -248,16 +236,9 @@ test "one impossible count refuses all that were saved with it, and leaves the r
   expect notes(tab) == ["D5"] and under_the_leak(tab) == "A stalagmite, 2 rows tall."
 }
 
-// A second tab on the same cave, also paused, with its cursor on the stalagmite.
-fn paused_beside() -> BrowserTab {
-  tab = slow_tab()
-  press_all(tab, "p down up")
-  tab
-}
-
 test "another tab loses a count when it's taken away, and gets it back by Undo" {
   first = paused_after(20)
-  second = paused_beside()
+  second = slow_tab("p down up")
   press_all(first, each("delete", "down delete up", "3 enter"))
   expect count_shown(second) == 0
   press_all(first, "ctrl+z")
@@ -266,7 +247,7 @@ test "another tab loses a count when it's taken away, and gets it back by Undo" 
 
 test "a running tab doesn't bring back a stalagmite that's chiseled off a piece" {
   first = paused_after(70)
-  second = paused_beside()
+  second = slow_tab("p down up")
   press_all(second, "p")
   wait(3s)
   press_all(first, "delete")
@@ -280,8 +261,7 @@ test "in two running tabs, a count falls only when it crumbles, and that's never
     `{"standing": [[{"column": 0, "row": 3}, {"base": "hollow", "count": ?}]]}`,
     each(219, 224),
   )
-  tabs = [opened_with(saved), paused_beside()]
-  tabs[0].set_frame_rate(1)
+  tabs = [opened_with(saved), slow_tab("p down up")]
   wait(each(300ms, 4100ms))
   press_all(tabs[1], "p")
   var counts = tabs.map(count_shown), falls = [0, 0]
@@ -299,7 +279,7 @@ test "in two running tabs, a count falls only when it crumbles, and that's never
 test "a crumbled stalagmite isn't raised again by a tab that's a few drops behind" {
   behind =
     opened_with(`{"standing": [[{"column": 0, "row": 3}, {"base": "hollow", "count": 226}]]}`)
-  ahead = paused_beside()
+  ahead = slow_tab("p down up")
   press_all(ahead, "p")
   wait(1s)
   press_all(behind, "p")
@@ -315,7 +295,7 @@ test "a crumbled stalagmite isn't raised again by a tab that's a few drops behin
 test "the switch keeps the stage of its own tab, though another had grown further" {
   // The last save was at 56, and the second tab starts from there.
   first = paused_after(57)
-  second = paused_beside()
+  second = slow_tab("p down up")
   press_all(second, "p")
   wait(4500ms)
   expect count_shown(second) == 61
@@ -327,8 +307,7 @@ test "the switch keeps the stage of its own tab, though another had grown furthe
 }
 
 test "what grows on a piece during another tab's visit is waiting at home" {
-  away = helpers.showing([])
-  away.set_frame_rate(1)
+  away = slowed(showing(cave_of([])))
   _ = paused_after(8)
   away.click("Back to mine")
   press_all(away, "down up")
@@ -337,7 +316,7 @@ test "what grows on a piece during another tab's visit is waiting at home" {
 
 fn drag_through(tab: BrowserTab, cells: [(Int, Int)]) {
   for index, (column, row) in cells {
-    helpers.point(tab, column, row)
+    point(tab, column, row)
     if index == 0 { tab.pointer_down() }
   }
 
@@ -346,9 +325,8 @@ fn drag_through(tab: BrowserTab, cells: [(Int, Int)]) {
 
 test "putting a piece back leaves another tab's Undo, and really moving it doesn't" {
   first = slow_tab()
-  for (column, row) in [(-2, 1), (2, 1), (0, 3)] { helpers.tap(first, column, row) }
-  helpers.aim(first, 0, 3)
-  press_all(first, "delete")
+  for (column, row) in [(-2, 1), (2, 1), (0, 3)] { tap(first, column, row) }
+  press_at(first, 0, 3, "delete")
   last_column = each(-2, -1)
   drag_through(slow_tab(), [(-2, 1), (-1, 1), (last_column, 1)])
   expect first.is_enabled("Undo") == (last_column == -2)
@@ -373,7 +351,7 @@ fn do_nothing(tab: BrowserTab, step: Idle) {
     :keep_in_another_order => {
       tab.visit("/?cave=acafbdbbd")
       press_all(tab, "p")
-      helpers.keep(tab)
+      keep(tab)
     }
     :choose_the_same_mineral => tab.click("Moonstone")
     :chisel_air => press_all(tab, "escape down delete")
@@ -383,8 +361,7 @@ fn do_nothing(tab: BrowserTab, step: Idle) {
       press_all(tab, "escape down enter")
     }
     :visit_and_return => {
-      tab.click("Visit a grown cave")
-      tab.click("The Music Box")
+      choose_example(tab, "The Music Box")
       tab.click("Back to mine")
     }
     :reload => tab.reload()
@@ -393,11 +370,10 @@ fn do_nothing(tab: BrowserTab, step: Idle) {
 
 test "whatever leaves the cave as it was leaves every tab's Undo and Redo" {
   set_time_limit(3m)
-  (first, second) = (slow_tab(), slow_tab())
-  for tab in [first, second] { press_all(tab, "p") }
-  for (column, row) in [(-2, 1), (2, 1), (0, 3)] { helpers.tap(first, column, row) }
+  (first, second) = (slow_tab("p"), slow_tab("p"))
+  for (column, row) in [(-2, 1), (2, 1), (0, 3)] { tap(first, column, row) }
   first.click("Undo")
-  before = helpers.cave_shown(first)
+  before = cave_shown(first)
   for step in Idle.all {
     do_nothing(second, step)
 
@@ -406,7 +382,7 @@ test "whatever leaves the cave as it was leaves every tab's Undo and Redo" {
     expect first.is_enabled("Undo") and first.is_enabled("Redo")
   }
 
-  expect helpers.cave_shown(first) == before
+  expect cave_shown(first) == before
   first.click("Redo")
   expect notes(first).size == 3
   for _ in 0..3 { first.click("Undo") }
@@ -416,15 +392,14 @@ test "whatever leaves the cave as it was leaves every tab's Undo and Redo" {
 test "a cave that was replaced comes back exactly, though another tab has grown the other" {
   set_time_limit(120s)
   first = open_blank_tab()
-  helpers.open_and_keep(first, "2acaddd1130000000000000000000000000000000000000000000000")
+  open_and_keep(first, "2acaddd1130000000000000000000000000000000000000000000000")
   press_all(first, "p")
-  mine = helpers.cave_shown(first)
+  mine = cave_shown(first)
   if each(true, false) {
     first.click("Start over")
   } else {
-    first.click("Visit a grown cave")
-    first.click("The Music Box")
-    helpers.keep(first)
+    choose_example(first, "The Music Box")
+    keep(first)
   }
 
   second = slow_tab()
@@ -433,7 +408,7 @@ test "a cave that was replaced comes back exactly, though another tab has grown 
   first.click("Undo")
   second.click("Jade")
   for tab in [first, second] {
-    shown = helpers.cave_shown(tab)
+    shown = cave_shown(tab)
     expect shown.floor == mine.floor and shown.spires == mine.spires
   }
 }

@@ -1,13 +1,12 @@
-import test_tabs { BrowserTab, open_tab, wait }
-import ../helpers { FakeSpeaker }
+import test_tabs { BrowserTab, wait }
+import ../helpers { FakeSpeaker, slow_tab }
 import ../sound/speaker { Speaker }
 
 with test_tabs, Speaker = FakeSpeaker {}
 
 // The cave is paused for most of the wait, which makes the tests quick.
 fn with_30_seconds_left() -> BrowserTab {
-  tab = open_tab("/")
-  tab.set_frame_rate(1)
+  tab = slow_tab()
   tab.type("Volume", "100")
   tab.click("Pause")
   tab.click("5 minutes")

@@ -2,7 +2,7 @@
 import json
 import random
 import test_tabs { BrowserTab, becomes_true, css, open_tab, wait }
-import ../helpers { FakeSpeaker, aim, keep, press_all, tally }
+import ../helpers { FakeSpeaker, keep, press_all, press_at, slow_tab, slowed, tally }
 import ../rules/grotto { Cave }
 import ../rules/link
 import ../rules/sketch { sketch }
@@ -14,7 +14,6 @@ with test_tabs, Speaker = FakeSpeaker {}
 // What rings on each tick of one loop, or "." for nothing. It's turned to start at the same place,
 // wherever it began. This tab has to be the only one with its sound on.
 fn loop_heard(tab: BrowserTab, ticks: Int) -> Text {
-  tab.set_frame_rate(1)
   if tab.is_visible("Turn the sound on") { tab.click("Turn the sound on") }
   wait(3s)
   var heard = List<Text>()
@@ -34,14 +33,12 @@ fn loop_heard(tab: BrowserTab, ticks: Int) -> Text {
 
 // Visits this link, and sets the piece in hand after the leak's third drop.
 fn built_at_third_drop(word: Str, take_piece: fn(BrowserTab), column: Int, row: Int) -> BrowserTab {
-  tab = open_tab("/?cave={word}")
-  tab.set_frame_rate(1)
+  tab = slowed(open_tab("/?cave={word}"))
   expect becomes_true(3s, () => tally(tab)[3] == "3")
   wait(150ms)
   press_all(tab, "p")
   take_piece(tab)
-  aim(tab, column, row)
-  press_all(tab, "enter p")
+  press_at(tab, column, row, "enter p")
   tab
 }
 
@@ -88,8 +85,7 @@ fn build_at_odd_times(tab: BrowserTab, pieces: [Bool], edit dice: random.Rng) {
   for side, is_cup in pieces {
     wait(100ms * dice.below(40))
     if is_cup { take_small_cup(tab) } else { press_all(tab, "2") }
-    aim(tab, 2 * side - 1, 1)
-    press_all(tab, "enter")
+    press_at(tab, 2 * side - 1, 1, "enter")
   }
 }
 
@@ -100,12 +96,10 @@ test "a reload plays the tune of the tab where the cave was last changed, howeve
   seed = each(0..10)
   var dice = random.new(u32(seed))
   pieces = [dice.below(2) == 0, dice.below(2) == 0]
-  tab = open_tab("/?cave={held_word()}")
-  tab.set_frame_rate(1)
+  tab = slowed(open_tab("/?cave={held_word()}"))
   keep(tab)
   wait(100ms * dice.below(40))
-  other = open_tab("/")
-  other.set_frame_rate(1)
+  other = slow_tab()
   build_at_odd_times(tab, pieces, edit dice)
   var tune = loop_heard(tab, 32)
   match Meanwhile.all[seed % 5] {

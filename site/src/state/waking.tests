@@ -1,8 +1,10 @@
 // A frozen tab hears nothing until it wakes, so here the tab that goes on is in another browser.
 // site/test/freeze.py freezes real ones.
 import random
-import test_tabs { BrowserTab, open_blank_tab, open_tab, wait }
-import ../helpers { FakeSpeaker, aim, cave_shown, count_on, notes, open_and_keep, press_all }
+import test_tabs { BrowserTab, open_blank_tab, wait }
+import ../helpers {
+  FakeSpeaker, cave_shown, count_on, notes, open_and_keep, press_all, press_at, slow_tab, slowed,
+}
 import ../rules/cavern { Cell }
 import ../rules/grotto { Cave, Grotto }
 import ../rules/link
@@ -17,10 +19,9 @@ fn copy_storage(from: BrowserTab, to: BrowserTab) {
 }
 
 fn opened_beside(frozen: BrowserTab) -> BrowserTab {
-  other = open_blank_tab(browser: "awake")
+  other = slowed(open_blank_tab(browser: "awake"))
   copy_storage(frozen, other)
   other.visit("/")
-  other.set_frame_rate(1)
   other
 }
 
@@ -34,16 +35,9 @@ fn wake(frozen: BrowserTab, other: BrowserTab, keys: Str) {
   }
 }
 
-fn paused_with_stone(row: Int) -> BrowserTab {
-  tab = open_tab("/")
-  tab.set_frame_rate(1)
-  aim(tab, 0, row)
-  press_all(tab, "enter p")
-  tab
-}
-
 test "a tab that wakes has the cave that another kept meanwhile, and grows it on" {
-  frozen = paused_with_stone(6)
+  frozen = slow_tab()
+  press_at(frozen, 0, 6, "enter p")
   other = opened_beside(frozen)
   wait(7s)
   open_and_keep(other, "2acadcd1130000000000000000000000800000000000000000000000")
@@ -59,11 +53,11 @@ test "a tab that wakes has the cave that another kept meanwhile, and grows it on
 }
 
 test "a tab that wakes has the count of a stone that another set meanwhile" {
-  frozen = paused_with_stone(5)
+  frozen = slow_tab()
+  press_at(frozen, 0, 5, "enter p")
   other = opened_beside(frozen)
   wait(7s)
-  aim(other, 0, 2)
-  press_all(other, "enter")
+  press_at(other, 0, 2, "enter")
   wait(25s)
   wake(frozen, other, "floor spires layout")
   other.reload()
@@ -87,8 +81,7 @@ fn perform(tab: BrowserTab, step: Step, edit dice: random.Rng) {
   match step {
     :run => wait(1s * (1 + dice.below(6)))
     :tap | :chisel => {
-      aim(tab, 0, row)
-      press_all(tab, if step == :tap { "enter" } else { "delete" })
+      press_at(tab, 0, row, if step == :tap { "enter" } else { "delete" })
     }
     :switch_growth => press_all(tab, "g")
     :start_over => tab.click("Start over")
@@ -125,7 +118,8 @@ test "a tab wakes to just what was last saved, whatever it missed and in any ord
 }
 
 test "a tab that hasn't yet heard of a save doesn't save over it, or build on what it replaced" {
-  frozen = paused_with_stone(6)
+  frozen = slow_tab()
+  press_at(frozen, 0, 6, "enter p")
   other = opened_beside(frozen)
   open_and_keep(other, grown(2, 130, 800))
   copy_storage(other, frozen)
