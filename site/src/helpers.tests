@@ -2,18 +2,30 @@
 import test_tabs { BrowserTab, css, open_tab, wait }
 import ./rules/cavern { Cavern, Cell }
 import ./rules/grotto { Cave }
+import ./rules/layout { Layout }
 import ./rules/link
 import ./rules/sketch { sketch }
 import ./sound/score { Sound }
 import ./sound/speaker { Speaker }
 
 // The cave in this sketch. `counts` has a column, a row and a count for each piece that isn't bare.
-pub fn cave_of(lines: [Str], counts: [(Int, Int, Int)] = []) -> Cave {
+pub fn cave_of(lines: [Str], counts: [(Int, Int, Int)] = [], is_growing: Bool = true) -> Cave {
   var cave = Cave { layout: sketch(lines) }
+  cave.layout.is_growing = is_growing
   for (column, row, count) in counts {
     expect cave.spires.set(cave.layout, Cell { column, row }, count)
   }
 
+  cave
+}
+
+// A Nook with one size 4 stone under the leak, and this much lime on the floor below it, or as
+// much as fits.
+pub fn lone_stone(row: Int, count: Int = 0, lime: Int = 0, is_growing: Bool = true) -> Cave {
+  lines = List.filled(row, ".") + ["d"]
+  var cave = cave_of(lines, counts: [(0, row, count)], is_growing: is_growing)
+  expect cave.floor.set(Layout(), 0, lime)
+  cave.floor.fit(cave.layout)
   cave
 }
 
@@ -88,8 +100,8 @@ pub fn keep(tab: BrowserTab) {
   tab.click("Replace mine")
 }
 
-pub fn open_and_keep(tab: BrowserTab, word: Str) {
-  slowed(tab).visit("/?cave={word}")
+pub fn open_and_keep(tab: BrowserTab, cave: Cave) {
+  slowed(tab).visit(address_of(cave))
   keep(tab)
 }
 

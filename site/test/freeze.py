@@ -6,6 +6,9 @@ import os
 from devtools import Tab, chromium, serve
 from player import click, press, wait_until
 
+# A growing Nook with a stone at (0, 2) whose count is 130, and 800 drops on the floor below it.
+GROWN_NOOK = "2aca" + "dcd" + "1" + "130" + "000" * 7 + "800" + "000" * 7
+
 
 def expect_shown(tab, row, text):
     """Aims the chisel at this row under the leak, and reads the line under the cave."""
@@ -32,7 +35,7 @@ def wakes_to_a_cave_that_another_tab_kept(frozen, origin):
     other = Tab(frozen.browser)
     other.open(origin)
     wait_for_drops(other, 9)
-    other.open(f"{origin}/?cave=2acadcd1130000000000000000000000800000000000000000000000")
+    other.open(f"{origin}/?cave={GROWN_NOOK}")
     click(other, "Keep this cave")
     click(other, "Replace mine")
     click(other, "Pause")

@@ -1,7 +1,7 @@
 import test_tabs { BrowserTab, open_blank_tab, open_tab, wait }
 import ../helpers {
-  FakeSpeaker, cave_of, cave_shown, choose_example, count_on, notes, open_and_keep, press_all,
-  showing, slow_tab,
+  FakeSpeaker, cave_of, cave_shown, choose_example, count_on, lone_stone, notes, open_and_keep,
+  press_all, showing, slow_tab,
 }
 import ../rules/floor { Floor }
 import ../sound/speaker { Speaker }
@@ -100,8 +100,8 @@ fn stage(tab: BrowserTab) -> (Bool, Int, Int) {
 
 test "undoing a Keep gives back the player's own stalagmites, and Redo the friend's" {
   tab = open_blank_tab()
-  open_and_keep(tab, "2acaddd0130000000000000000000000095000000000000000000000")
-  open_and_keep(tab, "2acaddd1222000000000000000000000090000000000000000000000")
+  open_and_keep(tab, lone_stone(3, count: 130, lime: 95, is_growing: false))
+  open_and_keep(tab, lone_stone(3, count: 222, lime: 90))
   wait(15s)
   tab.click("Pause")
   friends = stage(tab)
@@ -119,7 +119,7 @@ test "undoing a Keep gives back the player's own stalagmites, and Redo the frien
 test "undoing Start over leaves nothing of what grew in the empty cave" {
   set_time_limit(120s)
   tab = open_blank_tab()
-  open_and_keep(tab, "2acaddd0130000000000000000000000000000000000000000000000")
+  open_and_keep(tab, lone_stone(3, count: 130, is_growing: false))
   tab.click("Start over")
   wait(30s)
   tab.click("Undo")

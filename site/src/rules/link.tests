@@ -67,6 +67,9 @@ test "a link with stalagmites keeps its meaning" {
   for _ in 0..129 { cave.floor.deposit(cave.layout, 0) }
   cave.layout.is_growing = false
   expect decode(link_with("acaddd", "130", lime: "129")) == cave
+
+  // This is the whole word as it has been sent, which ends with the floor's fifteen columns.
+  expect encode(cave) == "2acaddd0130000000000000000000000129000000000000000000000"
 }
 
 test "a count is refused just if it's impossible" {

@@ -1,9 +1,11 @@
 import json { Json }
 import test_tabs { BrowserTab, open_blank_tab, open_tab, role, wait }
 import ../helpers {
-  FakeSpeaker, cave_of, cave_shown, choose_example, count_shown, keep, notes, open_and_keep,
-  paused_after, point, press_all, press_at, readout, showing, slow_tab, slowed, tally, tap,
+  FakeSpeaker, address_of, cave_of, cave_shown, choose_example, count_shown, keep, lone_stone,
+  notes, open_and_keep, paused_after, point, press_all, press_at, readout, showing, slow_tab,
+  slowed, tally, tap,
 }
+import ../rules/cavern { Cell }
 import ../sound/speaker { Speaker }
 
 with test_tabs, Speaker = FakeSpeaker {}
@@ -349,7 +351,9 @@ fn do_nothing(tab: BrowserTab, step: Idle) {
     :put_back => drag_through(tab, [(-2, 1), (-1, 1), (-2, 1)])
     :drop_on_another => drag_through(tab, [(-2, 1), (2, 1)])
     :keep_in_another_order => {
-      tab.visit("/?cave=acafbdbbd")
+      var cave = Cave {}
+      for column in [2, -2] { cave.layout.set(Cell { column, row: 1 }, :hollow(4)) }
+      tab.visit(address_of(cave))
       press_all(tab, "p")
       keep(tab)
     }
@@ -392,7 +396,7 @@ test "whatever leaves the cave as it was leaves every tab's Undo and Redo" {
 test "a cave that was replaced comes back exactly, though another tab has grown the other" {
   set_time_limit(120s)
   first = open_blank_tab()
-  open_and_keep(first, "2acaddd1130000000000000000000000000000000000000000000000")
+  open_and_keep(first, lone_stone(3, count: 130))
   press_all(first, "p")
   mine = cave_shown(first)
   if each(true, false) {

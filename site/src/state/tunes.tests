@@ -1,11 +1,10 @@
 // With growth off, a cave's tune outlasts Keep and a reload.
 import json
 import random
-import test_tabs { BrowserTab, becomes_true, css, open_tab, wait }
-import ../helpers { FakeSpeaker, keep, press_all, press_at, slow_tab, slowed, tally }
-import ../rules/grotto { Cave }
-import ../rules/link
-import ../rules/sketch { sketch }
+import test_tabs { BrowserTab, becomes_true, css, wait }
+import ../helpers {
+  FakeSpeaker, address_of, cave_of, keep, press_all, press_at, showing, slow_tab, slowed, tally,
+}
 import ../rules/tuning { note_name }
 import ../sound/speaker { Speaker }
 
@@ -31,9 +30,14 @@ fn loop_heard(tab: BrowserTab, ticks: Int) -> Text {
   List.filled_by(ticks, start => heard[start..start + ticks].join("")).max() else ""
 }
 
-// Visits this link, and sets the piece in hand after the leak's third drop.
-fn built_at_third_drop(word: Str, take_piece: fn(BrowserTab), column: Int, row: Int) -> BrowserTab {
-  tab = slowed(open_tab("/?cave={word}"))
+// Visits this sketch with growth off, and sets the piece in hand after the leak's third drop.
+fn built_at_third_drop(
+  lines: [Str],
+  take_piece: fn(BrowserTab),
+  column: Int,
+  row: Int,
+) -> BrowserTab {
+  tab = slowed(showing(cave_of(lines, is_growing: false)))
   expect becomes_true(3s, () => tally(tab)[3] == "3")
   wait(150ms)
   press_all(tab, "p")
@@ -42,15 +46,11 @@ fn built_at_third_drop(word: Str, take_piece: fn(BrowserTab), column: Int, row: 
   tab
 }
 
-fn with_late_ledge() -> BrowserTab {
-  word = "2acadbhbeadecfeeech0000000000000000000000000000000000000000000000000000000000000"
-  built_at_third_drop(word, tab => press_all(tab, "2"), -1, 2)
-}
-
 const ledge_tune = "E5.......E5.......A5.......C5......."
 
 test "a held tune keeps the turns of its ledges through Keep and a reload" {
-  tab = with_late_ledge()
+  lines = [".....", "..^..", "...^.", ".....", "a.c.e"]
+  tab = built_at_third_drop(lines, tab => press_all(tab, "2"), -1, 2)
   expect loop_heard(tab, 32) == ledge_tune
   keep(tab)
   expect loop_heard(tab, 32) == ledge_tune
@@ -64,20 +64,14 @@ fn take_small_cup(tab: BrowserTab) {
 }
 
 test "a held tune keeps the turns of its cups through Keep and a reload" {
-  word = "2acadbhccjceaeee0000000000000000000000000000000000000000000000000000000000"
+  lines = ["...", ".^.", "2..", "...", "a.e"]
   tune = "C5C5......A5A5......................"
-  tab = built_at_third_drop(word, take_small_cup, 1, 2)
+  tab = built_at_third_drop(lines, take_small_cup, 1, 2)
   expect loop_heard(tab, 32) == tune
   keep(tab)
   expect loop_heard(tab, 32) == tune
   tab.reload()
   expect loop_heard(tab, 32) == tune
-}
-
-fn held_word() -> Text {
-  var layout = sketch(["..^..", ".....", ".....", "a.c.e", ".....", ".b.d."])
-  layout.is_growing = false
-  link.encode(Cave { layout })
 }
 
 // Sets a ledge or a cup on each side, whenever the dice say, so that each starts on its own turn.
@@ -96,7 +90,8 @@ test "a reload plays the tune of the tab where the cave was last changed, howeve
   seed = each(0..10)
   var dice = random.new(u32(seed))
   pieces = [dice.below(2) == 0, dice.below(2) == 0]
-  tab = slowed(open_tab("/?cave={held_word()}"))
+  held = cave_of(["..^..", ".....", ".....", "a.c.e", ".....", ".b.d."], is_growing: false)
+  tab = slowed(showing(held))
   keep(tab)
   wait(100ms * dice.below(40))
   other = slow_tab()
@@ -113,7 +108,7 @@ test "a reload plays the tune of the tab where the cave was last changed, howeve
       other.close()
     }
     :same_cave_is_kept => {
-      tab.visit("/?cave={held_word()}")
+      tab.visit(address_of(held))
       build_at_odd_times(tab, pieces, edit dice)
       tune = loop_heard(tab, 32)
       keep(tab)
@@ -137,7 +132,7 @@ test "a held cave starts dry if it was saved with no tune, or with one that it c
     (1, 1, 10, 7, dry),
     (1, 1, 2, 8, dry),
   )
-  tab = open_tab("/?cave=2acaddj0000000000000000000000000000000000000000000000000")
+  tab = showing(cave_of([".", ".", ".", "2"], is_growing: false))
   keep(tab)
   drop = json.fill(
     `{"from": {"column": 0, "row": ?}, "to": {"column": 0, "row": ?}, "source": "air", "ticks_left": ?}`,

@@ -3,11 +3,9 @@
 import random
 import test_tabs { BrowserTab, open_blank_tab, wait }
 import ../helpers {
-  FakeSpeaker, cave_shown, count_on, notes, open_and_keep, press_all, press_at, slow_tab, slowed,
+  FakeSpeaker, cave_shown, count_on, lone_stone, notes, open_and_keep, press_all, press_at,
+  slow_tab, slowed,
 }
-import ../rules/cavern { Cell }
-import ../rules/grotto { Cave, Grotto }
-import ../rules/link
 import ../sound/speaker { Speaker }
 
 with test_tabs, Speaker = FakeSpeaker {}
@@ -40,7 +38,7 @@ test "a tab that wakes has the cave that another kept meanwhile, and grows it on
   press_at(frozen, 0, 6, "enter p")
   other = opened_beside(frozen)
   wait(7s)
-  open_and_keep(other, "2acadcd1130000000000000000000000800000000000000000000000")
+  open_and_keep(other, lone_stone(2, count: 130, lime: 800))
   wake(frozen, other, "floor spires layout")
   other.close()
   expect notes(frozen) == ["D5"] and count_on(frozen, 0, 2) == 130
@@ -66,14 +64,6 @@ test "a tab that wakes has the count of a stone that another set meanwhile" {
   expect count_on(frozen, 0, 2) == 29 and count_on(other, 0, 2) == 29
 }
 
-fn grown(row: Int, count: Int, lime: Int) -> Text {
-  var cave = Cave {}
-  expect cave.floor.set(cave.layout, 0, lime)
-  cave.layout.set(Cell { column: 0, row }, :hollow(4))
-  expect cave.spires.set(cave.layout, Cell { column: 0, row }, count)
-  link.encode(Grotto(cave).cave)
-}
-
 type Step = run | tap | chisel | switch_growth | start_over | keep | undo
 
 fn perform(tab: BrowserTab, step: Step, edit dice: random.Rng) {
@@ -85,7 +75,10 @@ fn perform(tab: BrowserTab, step: Step, edit dice: random.Rng) {
     }
     :switch_growth => press_all(tab, "g")
     :start_over => tab.click("Start over")
-    :keep => open_and_keep(tab, grown(row, dice.below(230), dice.below(801)))
+    :keep => {
+      (count, lime) = (dice.below(230), dice.below(801))
+      open_and_keep(tab, lone_stone(row, count: count, lime: lime))
+    }
     :undo => press_all(tab, "ctrl+z")
   }
 }
@@ -121,7 +114,7 @@ test "a tab that hasn't yet heard of a save doesn't save over it, or build on wh
   frozen = slow_tab()
   press_at(frozen, 0, 6, "enter p")
   other = opened_beside(frozen)
-  open_and_keep(other, grown(2, 130, 800))
+  open_and_keep(other, lone_stone(2, count: 130, lime: 800))
   copy_storage(other, frozen)
   other.close()
   press_all(frozen, each("g", "ctrl+z", "p"))
