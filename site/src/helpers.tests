@@ -1,6 +1,8 @@
 // What the page tests share: ways to open a tab, to use it, and to read it back.
+import json
 import test_tabs { BrowserTab, css, open_tab, wait }
 import ./rules/cavern { Cavern, Cell }
+import ./rules/floor { Floor }
 import ./rules/grotto { Cave }
 import ./rules/layout { Layout }
 import ./rules/link
@@ -108,6 +110,10 @@ pub fn open_and_keep(tab: BrowserTab, cave: Cave) {
 // Falling, held, drained and the total.
 pub fn tally(tab: BrowserTab) -> List<Text> { tab.texts(css(".tally dd")) }
 
+pub fn drained(tab: BrowserTab) -> Int {
+  tally(tab)[2].to_int() else panic("the tally has numbers")
+}
+
 // The note that's written on each body of hollows.
 pub fn notes(tab: BrowserTab) -> List<Text> { tab.texts(css("#cave .note")) }
 
@@ -130,6 +136,27 @@ pub fn count_shown(tab: BrowserTab) -> Int {
 pub fn count_on(tab: BrowserTab, column: Int, row: Int) -> Int {
   aim(tab, column, row - 1)
   count_shown(tab)
+}
+
+// The count on the piece in row 3 under the leak, once the page is loaded again.
+pub fn count_after_reload(tab: BrowserTab) -> Int {
+  tab.reload()
+  press_all(tab, "down up")
+  count_shown(tab)
+}
+
+// Aims the chisel at the bottom row under the leak, and says what's there.
+pub fn under_the_leak(tab: BrowserTab) -> Text {
+  press_all(tab, "4 down down down down")
+  readout(tab)
+}
+
+// How many drops have gone into the floor of this tab's Nook. Choosing a mineral makes it save
+// them.
+pub fn all_lime(tab: BrowserTab) -> Int {
+  tab.click("Amethyst")
+  floor = json.decode<Floor>(tab.stored(:local, "floor") else "")
+  List.filled_by(7, index => Int(floor.lime_in(index - 3))).sum()
 }
 
 // Copies a link to the cave, and returns the word at its end.

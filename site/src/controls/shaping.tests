@@ -42,29 +42,3 @@ test "another mineral retunes the hollows" {
   wait(1s)
   expect notes(tab) == ["F♯5"] and Speaker.sounds.map(sound => sound.note) == [79, 78]
 }
-
-test "Undo and Redo go through each change, even starting over" {
-  tab = open_tab("/")
-  tab.click("Moonstone")
-  expect tab.is_disabled("Undo") and tab.is_disabled("Redo")
-  tap(tab, 0, 1)
-  tap(tab, 0, 2)
-  tab.click("Start over")
-  expect notes(tab) == []
-  tab.click("Undo")
-  expect notes(tab) == ["E4"]
-  tab.click("Undo")
-  expect notes(tab) == ["D5"]
-  tab.click("Redo")
-  expect notes(tab) == ["E4"]
-}
-
-test "undoing a cup spills its water, and loses none" {
-  tab = open_tab("/")
-  tab.click("Cup")
-  tap(tab, 0, 0)
-  wait(1250ms)
-  expect tally(tab) == ["0", "2", "0", "2"]
-  tab.click("Undo")
-  expect tally(tab) == ["2", "0", "0", "2"]
-}

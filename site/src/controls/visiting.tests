@@ -1,9 +1,5 @@
-import test_tabs { BrowserTab, open_blank_tab, open_tab, wait }
-import ../helpers {
-  FakeSpeaker, cave_of, cave_shown, choose_example, count_on, lone_stone, notes, open_and_keep,
-  press_all, showing, slow_tab,
-}
-import ../rules/floor { Floor }
+import test_tabs { BrowserTab, open_tab, wait }
+import ../helpers { FakeSpeaker, cave_of, choose_example, notes, press_all, showing, slow_tab }
 import ../sound/speaker { Speaker }
 
 with test_tabs, Speaker = FakeSpeaker {}
@@ -90,38 +86,4 @@ test "growing and crumbling don't make a visit ask before it's left" {
   expect Speaker.sounds.any(sound => sound.timbre == :patter)
   tab.click("Back to mine")
   expect notes(tab) == ["D5"]
-}
-
-// Whether it's growing, the count at (0, 3), and the floor's drops in column 0.
-fn stage(tab: BrowserTab) -> (Bool, Int, Int) {
-  lime = cave_shown(tab).floor.lime_in(0)
-  (tab.is_checked("Let it grow"), count_on(tab, 0, 3), lime)
-}
-
-test "undoing a Keep gives back the player's own stalagmites, and Redo the friend's" {
-  tab = open_blank_tab()
-  open_and_keep(tab, lone_stone(3, count: 130, lime: 95, is_growing: false))
-  open_and_keep(tab, lone_stone(3, count: 222, lime: 90))
-  wait(15s)
-  tab.click("Pause")
-  friends = stage(tab)
-  expect friends is (true, 1..=20, 100..=110)
-  tab.click("Undo")
-  expect stage(tab) == (false, 130, 95)
-  tab.click("Redo")
-  expect stage(tab) == friends
-  tab.click("Undo")
-  expect stage(tab) == (false, 130, 95)
-  tab.reload()
-  expect stage(tab) == (false, 130, 95)
-}
-
-test "undoing Start over leaves nothing of what grew in the empty cave" {
-  set_time_limit(120s)
-  tab = open_blank_tab()
-  open_and_keep(tab, lone_stone(3, count: 130, is_growing: false))
-  tab.click("Start over")
-  wait(30s)
-  tab.click("Undo")
-  expect stage(tab) == (false, 130, 0) and cave_shown(tab).floor == Floor()
 }

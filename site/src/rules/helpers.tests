@@ -1,5 +1,8 @@
+import random
 import ./cavern { Cell }
 import ./grotto { Cave }
+import ./layout { Layout, Leak }
+import ./sketch { sketch }
 import ./water { Strike }
 
 pub fn at(column: Int, row: Int) -> Cell { Cell { column, row } }
@@ -10,3 +13,16 @@ pub fn drip_on(edit cave: Cave, cell: Cell, drops: Int) {
 }
 
 pub fn count_at(cave: Cave, cell: Cell) -> Int { cave.spires.count(cave.layout, cell) }
+
+// About half of its cells are empty, so that there's room for stalagmites.
+pub fn scattered(seed: u32, leak: Leak) -> Layout {
+  symbols = ".........^^^<>25aa"
+  var dice = random.new(seed)
+  var picture = ""
+  for _ in 0..7 {
+    for _ in 0..7 { picture.push(symbols[dice.below(symbols.size)]) }
+    picture.push('\n')
+  }
+
+  sketch(picture.lines(), leak: leak)
+}

@@ -1,24 +1,7 @@
 // Compares the water with a slow model, and with the same cave when it has no stalagmites.
-import json
-import random
-import ./cavern { Cavern }
-import ./grotto { Cave, Grotto, Tune }
-import ./helpers { at }
+import ./grotto { Cave, Grotto }
+import ./helpers { at, scattered }
 import ./layout { Leak }
-import ./sketch { sketch }
-
-// About half of its cells are empty, so that there's room for stalagmites.
-fn scattered(seed: u32, leak: Leak) -> Layout {
-  symbols = ".........^^^<>25aa"
-  var dice = random.new(seed)
-  var picture = ""
-  for _ in 0..7 {
-    for _ in 0..7 { picture.push(symbols[dice.below(symbols.size)]) }
-    picture.push('\n')
-  }
-
-  sketch(picture.lines(), leak: leak)
-}
 
 // `depth` is in half rows below the top of row 0, and a drop falls one on each tick.
 data ModelDrop { column: Int, depth: Int, last_row: Int, has_rung: Bool = false, delay: Int = 0 }
@@ -145,44 +128,6 @@ test "stalagmites change when each piece is struck, and nothing else" (seed: u32
       (tick, grown_impact, grown_column) = grown[cell][index]
       expect grown_impact == impact and grown_column == column
       expect on_time - 2 * cell.row <= tick <= on_time
-    }
-  }
-}
-
-fn reloaded(grotto: Grotto) -> Grotto {
-  Grotto.resume(grotto.cave, json.decode<Tune>(json.encode(grotto.tune())))
-}
-
-test "a held cave that's saved after any change plays on, strike for strike" (
-  changes: List<(u32, Leak, Cavern, u8)>,
-) {
-  var grotto = Grotto(Cave {})
-  for (seed, leak, cavern, ticks) in changes {
-    var cave = Cave { ..grotto.cave, layout: scattered(seed, leak) }
-    cave.layout.resize(cavern)
-    cave.layout.is_growing = false
-    grotto.rebuild(cave)
-    var again = reloaded(grotto)
-    expect again.water.drained == 0
-    for _ in 0..ticks { expect again.tick() == grotto.tick() }
-    expect reloaded(grotto).water.falling == grotto.water.falling
-  }
-}
-
-test "the longest run of a cup is saved, and so is a drop off a ledge that's now in the rock" {
-  var layout = sketch(
-    each(["8"], ["....>....", ".....>...", "......>..", ".......>.", "........<"]),
-    cavern: :chamber,
-  )
-  layout.is_growing = false
-  var grotto = Grotto(Cave { layout })
-  for _ in 0..80 {
-    _ = grotto.tick()
-    var shrunk = copy grotto, bare = Cave {}
-    bare.layout.is_growing = false
-    shrunk.rebuild(bare)
-    for saved in [grotto, shrunk] {
-      expect reloaded(saved).tune().water.falling == saved.water.falling
     }
   }
 }
