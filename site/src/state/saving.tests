@@ -2,8 +2,8 @@
 import json
 import test_tabs { BrowserTab, open_blank_tab, open_tab, role, wait }
 import ../helpers {
-  FakeSpeaker, count_after_reload, count_shown, drained, notes, paused_after, press_all, slow_tab,
-  slowed, under_the_leak,
+  FakeSpeaker, count_after_reload, count_shown, drained, lone_stone, notes, open_and_keep,
+  paused_after, press_all, slow_tab, slowed, under_the_leak,
 }
 import ../sound/speaker { Speaker }
 
@@ -60,9 +60,49 @@ test "what couldn't be saved isn't undone by reading the older save again" {
   expect notes(tab) == ["G3"] and tab.is_enabled("Undo")
 }
 
+// The saves from here on are written out, since browsers hold them in just these forms.
+
+test "a change to a held cave is saved in five slots" {
+  tab = open_blank_tab()
+  open_and_keep(tab, lone_stone(3, count: 130, lime: 95, is_growing: false))
+  wait(150ms)
+  tab.click("Jade")
+  expect tab.stored(:local, "layout") == json.fill(`
+    {
+      "cavern": "nook",
+      "pieces": [[{"column": 0, "row": 3}, {"hollow": 4}]],
+      "leak": "steady", "mineral": "jade", "is_growing": false
+    }
+    `)
+  expect tab.stored(:local, "floor") == json.fill(`{"lime": [[0, 95]]}`)
+  expect tab.stored(:local, "spires")
+    == json.fill(`{"standing": [[{"column": 0, "row": 3}, {"base": "hollow", "count": 130}]]}`)
+  expect tab.stored(:local, "stamp") == json.fill(`{"number": 2, "is_replacement": false}`)
+  expect tab.stored(:local, "tune") == json.fill(`
+    {
+      "water": {
+        "falling": [{
+          "from": {"column": 0, "row": -1}, "to": {"column": 0, "row": 0},
+          "source": "leak", "ticks_left": 2
+        }],
+        "levels": [], "leaning_right": []
+      },
+      "beat": 1
+    }
+    `)
+}
+
 fn saved_with(column: Int, size: Int) -> Text {
-  piece = json.fill(`[{"column": ?, "row": 0}, {"hollow": ?}]`, column, size)
-  `{"cavern": "nook", "leak": "steady", "mineral": "moonstone", "pieces": [` + piece + "]}"
+  json.fill(
+    `
+      {
+        "cavern": "nook", "leak": "steady", "mineral": "moonstone",
+        "pieces": [[{"column": ?, "row": 0}, {"hollow": ?}]]
+      }
+      `,
+    column,
+    size,
+  )
 }
 
 test "a saved cave is read only if it keeps the rules" {
@@ -76,21 +116,22 @@ test "a saved cave is read only if it keeps the rules" {
 
 // Opens what the page saved before pieces had stalagmites, and then these, if there are any.
 fn opened_with(spires: Text?) -> BrowserTab {
+  layout = json.fill(`
+    {
+      "cavern": "nook", "leak": "steady", "mineral": "moonstone",
+      "pieces": [
+        [{"column": 0, "row": 3}, {"hollow": 4}],
+        [{"column": 2, "row": 0}, {"ledge": "both"}],
+        [{"column": 2, "row": 2}, {"cup": 3}],
+        [{"column": 2, "row": 3}, {"ledge": "both"}],
+        [{"column": 2, "row": 5}, {"ledge": "both"}]
+      ]
+    }
+    `)
   tab = slowed(open_blank_tab())
-  pieces = [
-    `[{"column": 0, "row": 3}, {"hollow": 4}]`,
-    `[{"column": 2, "row": 0}, {"ledge": "both"}]`,
-    `[{"column": 2, "row": 2}, {"cup": 3}]`,
-    `[{"column": 2, "row": 3}, {"ledge": "both"}]`,
-    `[{"column": 2, "row": 5}, {"ledge": "both"}]`,
-  ].join(",")
-  tab.store(
-    :local,
-    "layout",
-    `{"cavern": "nook", "leak": "steady", "mineral": "moonstone", "pieces": [` + pieces + "]}",
-  )
-  tab.store(:local, "floor", `{"lime": [[0, 100]]}`)
-  if spires is some(text) { tab.store(:local, "spires", text) }
+  tab.store(:local, "layout", layout)
+  tab.store(:local, "floor", json.fill(`{"lime": [[0, 100]]}`))
+  tab.store(:local, "spires", spires)
   tab.visit("/")
   press_all(tab, "down up")
   tab
@@ -113,9 +154,21 @@ test "one impossible count refuses all that were saved with it, and leaves the r
     (2, 3, "ledge", 5, false),
     (1, 3, "ledge", 5, false),
   )
-  possible = `[{"column": 0, "row": 3}, {"base": "hollow", "count": 229}]`
-  other = json.fill(`[{"column": ?, "row": ?}, {"base": ?, "count": ?}]`, column, row, base, count)
-  tab = opened_with(`{"standing": [` + possible + "," + other + "]}")
+  spires = json.fill(
+    `
+      {
+        "standing": [
+          [{"column": 0, "row": 3}, {"base": "hollow", "count": 229}],
+          [{"column": ?, "row": ?}, {"base": ?, "count": ?}]
+        ]
+      }
+      `,
+    column,
+    row,
+    base,
+    count,
+  )
+  tab = opened_with(spires)
   expect count_shown(tab) == if is_possible { 229 } else { 0 }
   expect notes(tab) == ["D5"] and under_the_leak(tab) == "A stalagmite, 2 rows tall."
 }

@@ -134,15 +134,26 @@ test "a held cave starts dry if it was saved with no tune, or with one that it c
   )
   tab = showing(cave_of([".", ".", ".", "2"], is_growing: false))
   keep(tab)
-  drop = json.fill(
-    `{"from": {"column": 0, "row": ?}, "to": {"column": 0, "row": ?}, "source": "air", "ticks_left": ?}`,
+  tune = json.fill(
+    `
+      {
+        "water": {
+          "falling": [{
+            "from": {"column": 0, "row": ?}, "to": {"column": 0, "row": ?},
+            "source": "air", "ticks_left": ?
+          }],
+          "levels": [[{"column": 0, "row": 3}, ?]], "leaning_right": []
+        },
+        "beat": ?
+      }
+      `,
     row - 1,
     row,
     ticks_left,
+    level,
+    beat,
   )
-  cup = json.fill(`[{"column": 0, "row": 3}, ?]`, level)
-  water = `{"falling": [` + drop + `], "levels": [` + cup + `], "leaning_right": []}`
-  tab.store(:local, "tune", `{"water": ` + water + `, "beat": ` + "{beat}" + "}")
+  tab.store(:local, "tune", tune)
   tab.reload()
   expect tally(tab) == figures
   tab.store(:local, "tune", none)
