@@ -1,18 +1,24 @@
 // What the page tests share: ways to open a tab, to use it, and to read it back.
 import json
-import test_tabs { BrowserTab, css, open_tab, wait }
+import test_tabs { BrowserTab, becomes_true, css, open_tab, wait }
 import ./rules/cavern { Cavern, Cell }
 import ./rules/floor { Floor }
 import ./rules/grotto { Cave }
-import ./rules/layout { Layout }
+import ./rules/layout { Layout, Leak }
 import ./rules/link
 import ./rules/sketch { sketch }
 import ./sound/score { Sound }
 import ./sound/speaker { Speaker }
 
 // The cave in this sketch. `counts` has a column, a row and a count for each piece that isn't bare.
-pub fn cave_of(lines: [Str], counts: [(Int, Int, Int)] = [], is_growing: Bool = true) -> Cave {
-  var cave = Cave { layout: sketch(lines) }
+pub fn cave_of(
+  lines: [Str],
+  cavern: Cavern = :nook,
+  leak: Leak = :steady,
+  counts: [(Int, Int, Int)] = [],
+  is_growing: Bool = true,
+) -> Cave {
+  var cave = Cave { layout: sketch(lines, cavern: cavern, leak: leak) }
   cave.layout.is_growing = is_growing
   for (column, row, count) in counts {
     expect cave.spires.set(cave.layout, Cell { column, row }, count)
@@ -56,6 +62,12 @@ pub fn paused_after(rings: Int) -> BrowserTab {
   wait(800ms * rings + 150ms)
   press_all(tab, "p")
   tab
+}
+
+// Lets the water run until the tally passes this check, and pauses it there.
+pub fn pause_when(tab: BrowserTab, is_due: fn(List<Text>) -> Bool) {
+  expect becomes_true(20s, () => is_due(tally(tab)))
+  tab.click("Pause")
 }
 
 pub fn point(tab: BrowserTab, column: Int, row: Int) {

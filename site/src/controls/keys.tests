@@ -1,5 +1,5 @@
 import test_tabs { css, open_tab }
-import ../helpers { FakeSpeaker, notes, point, press_all, readout, tap }
+import ../helpers { FakeSpeaker, hints_shown, notes, point, press_all, readout, tap }
 import ../sound/speaker { Speaker }
 
 with test_tabs, Speaker = FakeSpeaker {}
@@ -47,7 +47,9 @@ test "a piece that's undone in the middle of its drag doesn't come back" {
   point(tab, 2, 2)
   tab.press("ctrl+z")
   tab.pointer_up()
-  expect notes(tab) == []
+  expect notes(tab) == [] and hints_shown(tab) == ["That piece has gone."]
+  tab.click("Redo")
+  expect tab.attribute(css(".note"), "transform") == "translate(0 150)"
 }
 
 test "holding any key but an arrow, Undo or Redo does no more than pressing it" {

@@ -1,5 +1,7 @@
-import test_tabs { css, open_tab, wait }
-import ../helpers { FakeSpeaker, notes, slow_tab, tally, tap }
+import test_tabs { css, open_blank_tab, open_tab, wait }
+import ../helpers {
+  FakeSpeaker, cave_of, cave_shown, notes, open_and_keep, press_at, readout, slow_tab, tally, tap,
+}
 import ../sound/speaker { Speaker }
 
 with test_tabs, Speaker = FakeSpeaker {}
@@ -21,6 +23,20 @@ test "the cavern won't close over a piece, and says why" {
   tab.click("Smaller cavern")
   expect tab.is_visible("Move the pieces away from the walls and the floor first.")
   expect tab.texts(css("output"))[0] == "Chamber 2.6 s echo" and notes(tab) == ["D5"]
+}
+
+test "a smaller cavern snaps off a stalagmite under a piece, and keeps one beyond its walls" {
+  var cave = cave_of([".", ".", ".", ".", ".", ".", "d"], cavern: :chamber, is_growing: false)
+  expect cave.floor.set(cave.layout, 0, 95) and cave.floor.set(cave.layout, 4, 300)
+  tab = open_blank_tab()
+  open_and_keep(tab, cave)
+  tab.click("Smaller cavern")
+  tab.reload()
+  tab.click("Larger cavern")
+  floor = cave_shown(tab).floor
+  expect floor.lime_in(0) == 29 and floor.lime_in(4) == 300
+  press_at(tab, 4, 7, "4")
+  expect readout(tab) == "A stalagmite, 3 rows tall."
 }
 
 test "the leak drips as often as it says" {

@@ -1,7 +1,7 @@
 import test_tabs { BrowserTab, css, open_tab, wait }
 import ../helpers {
-  FakeSpeaker, choose, count_shown, hints_shown, notes, paused_after, press_all, readout, slow_tab,
-  tally, tap,
+  FakeSpeaker, cave_of, choose, count_shown, hints_shown, notes, paused_after, press_all, readout,
+  showing, slow_tab, tally, tap,
 }
 import ../rules/tuning { note_name }
 import ../sound/speaker { Speaker }
@@ -162,6 +162,18 @@ test "paring a ledge, a stalagmite or open air does nothing, in silence" {
   expect count_shown(tab) == 100 and Speaker.sounds.size == heard
   tab.click("Undo")
   expect tab.is_disabled("Undo")
+}
+
+test "the chisel turns the sound on only when it leaves a stone or a cup to be heard" {
+  tab = showing(cave_of([".", "d.^.d"]))
+  choose(tab, "Chisel", "Remove")
+  tap(tab, -2, 1)
+  expect notes(tab) == ["D5"] and tab.is_visible("Turn the sound on")
+  tab.click("Pare")
+  tap(tab, 0, 1)
+  expect tab.is_visible("Turn the sound on")
+  tap(tab, 2, 1)
+  expect notes(tab) == ["E5"] and not tab.is_visible("Turn the sound on")
 }
 
 test "a paring that changes nothing leaves Redo as it was" {

@@ -1,5 +1,7 @@
 import test_tabs { BrowserTab, open_tab, wait }
-import ../helpers { FakeSpeaker, cave_of, choose_example, notes, press_all, showing, slow_tab }
+import ../helpers {
+  FakeSpeaker, cave_of, choose_example, notes, pause_when, press_all, showing, slow_tab, tally,
+}
 import ../sound/speaker { Speaker }
 
 with test_tabs, Speaker = FakeSpeaker {}
@@ -44,6 +46,29 @@ test "keeping a cave can be undone" {
   expect not tab.is_visible("Back to mine")
   tab.click("Undo")
   expect notes(tab) == ["D5"]
+}
+
+// Returns the tally at which it's paused.
+fn play_ten_drops_of_music_box(tab: BrowserTab) -> List<Text> {
+  choose_example(tab, "The Music Box")
+  tab.click("Play")
+  pause_when(tab, figures => figures[3] == "10")
+  tally(tab)
+}
+
+test "the player's own water waits at home, and a cave that's kept brings its own" {
+  tab = slow_tab("down enter")
+  pause_when(tab, figures => figures[3] == "3")
+  at_home = tally(tab)
+  _ = play_ten_drops_of_music_box(tab)
+  tab.click("Back to mine")
+  expect tally(tab) == at_home and tab.is_enabled("Undo")
+
+  away = play_ten_drops_of_music_box(tab)
+  helpers.keep(tab)
+  expect tally(tab) == away and tab.is_checked("Let it grow")
+  tab.reload()
+  expect tally(tab) == ["0", "0", "0", "0"] and notes(tab).size == 8
 }
 
 test "what another tab builds during a visit is waiting at home" {

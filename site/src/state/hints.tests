@@ -1,5 +1,5 @@
 import test_tabs { BrowserTab, css, open_tab, wait }
-import ../helpers { FakeSpeaker, hints_shown, press_all }
+import ../helpers { FakeSpeaker, hints_shown, press_all, press_at, slow_tab }
 import ../sound/speaker { Speaker }
 
 with test_tabs, Speaker = FakeSpeaker {}
@@ -56,4 +56,19 @@ test "the hints for too large and too low each have their one copy" {
   expect hints_shown(tab) == [too_large, too_low]
   press_all(tab, "4 up up enter")
   expect hints_shown(tab) == [too_low, too_large]
+}
+
+test "any other hint shows once for each refusal" {
+  in_the_way = "Move the pieces away from the walls and the floor first."
+  tab = slow_tab()
+  tab.click("Larger cavern")
+  press_at(tab, 4, 3, "enter")
+  for _ in 0..3 {
+    tab.click("Smaller cavern")
+    wait(300ms)
+  }
+
+  expect hints_shown(tab) == [in_the_way, in_the_way, in_the_way]
+  wait(6s)
+  expect hints_shown(tab) == []
 }

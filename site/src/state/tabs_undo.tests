@@ -1,8 +1,8 @@
 // What one tab's Undo does to another, and when another tab's work empties it.
 import test_tabs { BrowserTab, open_blank_tab, wait }
 import ../helpers {
-  FakeSpeaker, address_of, cave_shown, choose_example, count_shown, keep, lone_stone, notes,
-  open_and_keep, paused_after, point, press_all, press_at, slow_tab, tap,
+  FakeSpeaker, address_of, cave_of, cave_shown, choose_example, count_shown, keep, lone_stone,
+  notes, open_and_keep, paused_after, point, press_all, press_at, slow_tab, tap,
 }
 import ../rules/cavern { Cell }
 import ../rules/grotto { Cave }
@@ -17,6 +17,20 @@ test "another tab loses a count when it's taken away, and gets it back by Undo" 
   expect count_shown(second) == 0
   press_all(first, "ctrl+z")
   expect count_shown(second) == 20
+}
+
+test "stalagmites that another tab chiseled leave Undo on offer, and it doesn't bring them back" {
+  first = open_blank_tab()
+  open_and_keep(first, lone_stone(3, count: 130, lime: 95, is_growing: false))
+  press_at(first, 2, 1, "enter")
+  second = slow_tab("4")
+  for row in [2, 6] { press_at(second, 0, row, "enter") }
+  expect cave_shown(first) == cave_of([".", "....d", ".", "d"], is_growing: false)
+  expect first.is_enabled("Undo") and second.is_enabled("Undo")
+
+  first.click("Undo")
+  for tab in [first, second] { expect cave_shown(tab) == lone_stone(3, is_growing: false) }
+  expect second.is_disabled("Undo")
 }
 
 test "a cave that was replaced comes back exactly, though another tab has grown the other" {

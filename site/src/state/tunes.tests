@@ -1,9 +1,10 @@
 // With growth off, a cave's tune outlasts Keep and a reload.
 import json
 import random
-import test_tabs { BrowserTab, becomes_true, css, wait }
+import test_tabs { BrowserTab, becomes_true, css, open_blank_tab, wait }
 import ../helpers {
-  FakeSpeaker, address_of, cave_of, keep, press_all, press_at, showing, slow_tab, slowed, tally,
+  FakeSpeaker, address_of, cave_of, choose, keep, open_and_keep, pause_when, press_all, press_at,
+  showing, slow_tab, slowed, tally,
 }
 import ../rules/tuning { note_name }
 import ../sound/speaker { Speaker }
@@ -118,6 +119,19 @@ test "a reload plays the tune of the tab where the cave was last changed, howeve
 
   tab.reload()
   expect loop_heard(tab, 32) == tune
+}
+
+test "a reload goes on from the water that the last change spilled" {
+  tab = open_blank_tab()
+  open_and_keep(tab, cave_of([".", "6", ".", "d"], is_growing: false))
+  pause_when(tab, figures => figures == ["0", "5", "0", "5"])
+  choose(tab, "Chisel", "Pare")
+  press_at(tab, 0, 1, "enter")
+  expect tally(tab) == ["5", "0", "0", "5"]
+  tab.click("Play")
+  wait(6s)
+  tab.reload()
+  expect tally(tab) == ["5", "0", "0", "5"] and tab.texts(css("#cave .cup")) == ["5"]
 }
 
 const dry: List<Text> = ["0", "0", "0", "0"]
