@@ -1,9 +1,9 @@
 // What the page tests share: ways to open a tab, to use it, and to read it back.
 import json
 import test_tabs { BrowserTab, becomes_true, css, open_tab, wait }
+import ./rules/cave { Cave }
 import ./rules/cavern { Cavern, Cell }
 import ./rules/floor { Floor }
-import ./rules/grotto { Cave }
 import ./rules/layout { Layout, Leak }
 import ./rules/link
 import ./rules/sketch { sketch }
@@ -33,8 +33,7 @@ pub fn lone_stone(row: Int, count: Int = 0, lime: Int = 0, is_growing: Bool = tr
   lines = List.filled(row, ".") + ["d"]
   var cave = cave_of(lines, counts: [(0, row, count)], is_growing: is_growing)
   expect cave.floor.set(Layout(), 0, lime)
-  cave.floor.fit(cave.layout)
-  cave
+  cave.fitted()
 }
 
 pub fn address_of(cave: Cave) -> Text { "/?cave={link.encode(cave)}" }

@@ -1,5 +1,5 @@
 // The two lines under the cave.
-import ../rules/grotto { Cave }
+import ../rules/cave { Cave }
 import ../rules/tools { Tool }
 import ../state/hand
 import ../state/session

@@ -3,8 +3,8 @@ import icons { Icon }
 import router
 import widgets/dialog
 import widgets/menus
+import ../rules/cave { Cave }
 import ../rules/examples { Example }
-import ../rules/grotto { Cave }
 import ../state/audio
 import ../state/session
 

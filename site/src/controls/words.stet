@@ -1,6 +1,6 @@
 // The sentences under the cave, which say what's at the cursor and what to try next.
+import ../rules/cave { Cave }
 import ../rules/cavern { Cell }
-import ../rules/grotto { Cave }
 import ../rules/hollows
 import ../rules/layout { Layout }
 import ../rules/routes

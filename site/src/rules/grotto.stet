@@ -1,14 +1,10 @@
 // A cave with its water running.
 import json { Json }
+import ./cave { Cave }
 import ./cavern { Cell }
-import ./floor { Floor }
 import ./landing
 import ./layout { Layout }
-import ./spires { Spires }
 import ./water { Strike, Water, cups_keep_their_water, drops_fall_on, only_the_rock_drains }
-
-// The part of a grotto that's made of stone.
-pub data Cave { layout: Layout = Layout(), floor: Floor = Floor(), spires: Spires = Spires() }
 
 // All that decides what a held cave plays, besides its stone. `beat` is how far the leak is between
 // two drips, in ticks.
@@ -31,9 +27,7 @@ pub type Grotto {
   claim @cave.spires.fits(@cave.layout)
 
 pub fn Grotto.new(take cave: Cave) -> Grotto {
-  cave.floor.fit(cave.layout)
-  cave.spires.fit(cave.layout)
-  Grotto { cave, water: Water(), leaked: 0, ticks: 0 }
+  Grotto { cave: cave.fitted(), water: Water(), leaked: 0, ticks: 0 }
 }
 
 pub fn Grotto.tune(self) -> Tune {
@@ -138,8 +132,6 @@ pub fn Grotto.rebuild(edit self, take cave: Cave) {
     if @water.is_pouring(cell) { (old @water).is_pouring(cell) }
   }
 
-  cave.floor.fit(cave.layout)
-  cave.spires.fit(cave.layout)
-  @water.settle(cave.layout)
-  @cave = cave
+  @cave = cave.fitted()
+  @water.settle(@cave.layout)
 }

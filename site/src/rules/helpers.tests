@@ -1,6 +1,6 @@
 import random
+import ./cave { Cave }
 import ./cavern { Cell }
-import ./grotto { Cave }
 import ./layout { Layout, Leak }
 import ./sketch { sketch }
 import ./water { Strike }

@@ -1,7 +1,7 @@
 // Undo and Redo. They go through what the player did, and leave what the water has done since,
 // unless that was in another cave altogether.
 import extra/undo
-import ./grotto { Cave }
+import ./cave { Cave }
 
 // A replacement is a whole other cave, as from Keep or Start over. No growth carries over into it.
 pub data Change { cave: Cave, is_replacement: Bool = false }
@@ -32,7 +32,7 @@ pub fn History.go_back(edit self, now: Cave) -> Change? {
   changed = replace(edit @present.first, now)
   is_replacement = @present.is_replacement
   @others.undo(edit @present)
-  if not is_replacement { @present.last = restored(now, changed, @present.last) }
+  if not is_replacement { @present.last = now.following(changed, @present.last) }
   Change { cave: @present.last, is_replacement }
 }
 
@@ -41,15 +41,6 @@ pub fn History.go_forward(edit self, now: Cave) -> Change? {
   undone = replace(edit @present.last, now)
   @others.redo(edit @present)
   is_replacement = @present.is_replacement
-  if not is_replacement { @present.first = restored(now, undone, @present.first) }
+  if not is_replacement { @present.first = now.following(undone, @present.first) }
   Change { cave: @present.first, is_replacement }
-}
-
-fn restored(take cave: Cave, from: Cave, to: Cave) -> Cave {
-  cave.layout = copy to.layout
-  cave.floor.follow(from.floor, to.floor)
-  cave.floor.fit(cave.layout)
-  cave.spires.follow(cave.layout, from.spires, to.spires)
-  cave.spires.fit(cave.layout)
-  cave
 }

@@ -44,8 +44,7 @@ fn after(steps: [Step]) -> Cave {
     }
 
     if step is not :grow(_) | :strike(_, _) | :back | :forward {
-      cave.floor.fit(cave.layout)
-      cave.spires.fit(cave.layout)
+      cave = cave.fitted()
       is_replacement = step is :start_over | :keep_a_ledge | :keep_a_stone(_, _)
       history.record(before, Change { cave, is_replacement })
     }

@@ -5,8 +5,8 @@
 // An old link is just those letters. A new one has a mark before them, and digits after: 1 or 0 for
 // the switch, and then a count for each piece and for each column of the floor. So the letters fix
 // how many digits there are, and a new link that's cut short always has too few.
+import ./cave { Cave }
 import ./cavern { Cavern, Cell }
-import ./grotto { Cave }
 import ./layout { Layout, Leak, Piece }
 import ./tools { Tool }
 import ./tuning { Mineral }

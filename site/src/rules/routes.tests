@@ -1,4 +1,5 @@
-import ./grotto { Cave, Grotto }
+import ./cave { Cave }
+import ./grotto { Grotto }
 import ./sketch { sketch }
 
 test "the routes are just the ones that the water takes" {

@@ -1,7 +1,7 @@
 // How a tab takes in what other tabs have saved.
 import json { Json }
+import ./cave { Cave }
 import ./cavern { Cell }
-import ./grotto { Cave }
 
 // Saves are numbered, so that a tab can tell when it has missed some. A replacement is a whole
 // other cave, as from Keep or Start over, or from undoing one.
@@ -21,7 +21,7 @@ pub fn caught_up(own: Cave, seen: Save, latest: Save, has_slept: Bool) -> Cave {
   spec has_missed = latest.stamp.number > seen.stamp.number + 1
   spec was_replaced = latest.stamp.is_replacement and latest.stamp != seen.stamp
   claim if has_slept or has_missed or was_replaced or not saved.layout.is_growing {
-    identical(result, fitted(saved))
+    identical(result, saved.fitted())
   }
 
   // No tab ends with a stalagmite that's lower than both its own and the saved one.
@@ -35,22 +35,12 @@ pub fn caught_up(own: Cave, seen: Save, latest: Save, has_slept: Bool) -> Cave {
     count == own.spires.count(saved.layout, cell) or count == saved.spires.count(saved.layout, cell)
   }
 
-  (from, to) = (fitted(seen.cave), fitted(latest.cave))
+  (from, to) = (seen.cave.fitted(), latest.cave.fitted())
 
   // What's unsaved here can be merged only with the very next save of the same cave. It mustn't
   // move a stage that the player is keeping, either.
   next = Stamp { number: seen.stamp.number + 1, is_replacement: false }
   is_next = latest.stamp == seen.stamp or latest.stamp == next
   if has_slept or not is_next or not to.layout.is_growing { return to }
-
-  var cave = Cave { ..own, layout: to.layout }
-  cave.floor.follow(from.floor, to.floor)
-  cave.spires.merge(to.layout, from.spires, to.spires)
-  fitted(cave)
-}
-
-fn fitted(take cave: Cave) -> Cave {
-  cave.floor.fit(cave.layout)
-  cave.spires.fit(cave.layout)
-  cave
+  own.merged(from, to)
 }

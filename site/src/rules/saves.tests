@@ -12,7 +12,7 @@ fn Grown.cave(self) -> Cave {
   cave.layout.set(at(0, @row), :hollow(4))
   cave.layout.is_growing = @is_growing
   expect cave.spires.set(cave.layout, at(0, @row), @count)
-  fitted(cave)
+  cave.fitted()
 }
 
 type Part = layout | floor | spires | stamp

@@ -1,5 +1,6 @@
+import ./cave { Cave }
 import ./examples
-import ./grotto { Cave, Grotto }
+import ./grotto { Grotto }
 import ./helpers { at }
 import ./hollows { note_at }
 import ./sketch { sketch }

@@ -1,6 +1,6 @@
 // What the player's tools do to a cave.
+import ./cave { Cave }
 import ./cavern { Cell }
-import ./grotto { Cave }
 import ./hollows {
   adding_never_raises, body_at, moving_never_raises, note_at, size_at, stays_joined,
 }

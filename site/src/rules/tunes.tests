@@ -1,7 +1,8 @@
 // A held cave's water is saved as its tune, and plays on from there.
 import json
+import ./cave { Cave }
 import ./cavern { Cavern }
-import ./grotto { Cave, Grotto, Tune }
+import ./grotto { Grotto, Tune }
 import ./helpers { scattered }
 import ./layout { Leak }
 import ./sketch { sketch }

@@ -1,5 +1,6 @@
 // Compares the water with a slow model, and with the same cave when it has no stalagmites.
-import ./grotto { Cave, Grotto }
+import ./cave { Cave }
+import ./grotto { Grotto }
 import ./helpers { at, scattered }
 import ./layout { Leak }
 

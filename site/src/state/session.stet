@@ -1,8 +1,9 @@
 // The grotto that's on the screen.
 import browser
 import storage
+import ../rules/cave { Cave }
 import ../rules/floor { Floor }
-import ../rules/grotto { Cave, Grotto, Tune }
+import ../rules/grotto { Grotto, Tune }
 import ../rules/history { Change, History }
 import ../rules/layout { Layout, Refusal }
 import ../rules/saves { Save, Stamp }

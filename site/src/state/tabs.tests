@@ -6,7 +6,7 @@ import ../helpers {
   FakeSpeaker, all_lime, cave_of, count_after_reload, count_shown, drained, lone_stone, notes,
   paused_after, press_all, showing, slow_tab, slowed, under_the_leak,
 }
-import ../rules/grotto { Cave }
+import ../rules/cave { Cave }
 import ../sound/speaker { Speaker }
 
 with test_tabs, Speaker = FakeSpeaker {}

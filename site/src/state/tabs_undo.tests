@@ -4,8 +4,8 @@ import ../helpers {
   FakeSpeaker, address_of, cave_of, cave_shown, choose_example, count_shown, keep, lone_stone,
   notes, open_and_keep, paused_after, point, press_all, press_at, slow_tab, tap,
 }
+import ../rules/cave { Cave }
 import ../rules/cavern { Cell }
-import ../rules/grotto { Cave }
 import ../sound/speaker { Speaker }
 
 with test_tabs, Speaker = FakeSpeaker {}
