@@ -20,6 +20,11 @@ pub fn Floor.new() -> Floor { Floor { lime: Map() } }
 
 pub fn Floor.lime_in(self, column: Int) -> Lime { @lime.get(column) else 0 }
 
+// A bare column has no entry, so that two caves with the same counts are equal.
+fn Floor.put(edit self, column: Int, lime: Lime) {
+  if lime == 0 { @lime.retain((other, _) => other != column) } else { @lime[column] = lime }
+}
+
 fn height_for(lime: Lime) -> Height {
   for height in reverse 1..lime_for_height.size {
     if lime >= lime_for_height[height] { return height }
@@ -97,7 +102,7 @@ pub fn Floor.deposit(edit self, layout: Layout, column: Int) {
   claim @has_grown_from(old self, layout)
 
   if layout.is_growing {
-    @lime[column] = min(@lime_in(column) + 1, most_lime(layout, column))
+    @put(column, min(@lime_in(column) + 1, most_lime(layout, column)))
   }
 }
 
@@ -132,7 +137,7 @@ pub spec fn Floor.has_grown_from(self, earlier: Floor, layout: Layout) -> Bool {
 // This returns false if no stalagmite in this column could have that much lime.
 pub fn Floor.set(edit self, layout: Layout, column: Int, lime: Int) -> Bool {
   if lime < 0 or lime > most_lime(layout, column) { return false }
-  if lime == 0 { @chip(column) } else { @lime[column] = lime }
+  @put(column, lime)
   true
 }
 
@@ -147,11 +152,8 @@ pub fn Floor.fit(edit self, layout: Layout) {
   }
 
   for column in @lime.keys() {
-    @lime[column] = min(@lime_in(column), most_lime(layout, column))
+    @put(column, min(@lime_in(column), most_lime(layout, column)))
   }
-
-  // A bare column has no entry, so that two caves with the same counts are equal.
-  @lime.retain((_, lime) => lime > 0)
 }
 
 // Takes in a change that turned another floor from `from` into `to`.
@@ -169,8 +171,8 @@ pub fn Floor.follow(edit self, from: Floor, to: Floor) {
     }
 
     (earlier, later) = (from.lime_in(column), to.lime_in(column))
-    if later < earlier { @lime[column] = min(@lime_in(column), later) }
-    if later > earlier { @lime[column] = max(@lime_in(column), later) }
+    if later < earlier { @put(column, min(@lime_in(column), later)) }
+    if later > earlier { @put(column, max(@lime_in(column), later)) }
   }
 }
 

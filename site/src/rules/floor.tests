@@ -52,3 +52,15 @@ test "with growth off, a stalagmite gains nothing and still catches drops" {
   floor.deposit(still, each(0, 1))
   expect floor == after_drops(Layout(), 99) and floor.catches(still, at(0, 6))
 }
+
+test "a floor that follows a stalagmite's removal is as bare as a new one" {
+  var floor = after_drops(Layout(), 40)
+  floor.follow(after_drops(Layout(), 30), Floor())
+  expect floor == Floor()
+}
+
+test "fitting a saved floor drops any entry that it has for a bare column" {
+  var floor = Floor { lime: Map.of([0, 1], column => (column, Lime(0))) }
+  floor.fit(Layout())
+  expect floor == Floor()
+}

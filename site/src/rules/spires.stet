@@ -166,9 +166,8 @@ pub fn Spires.fit(edit self, layout: Layout) {
   @standing.retain((cell, spire) => base_at(layout, cell) == spire.base)
 }
 
-// For Undo and Redo, this takes in a change that turned other spires from `from` into `to`. As on
-// the floor, a count falls only if the change cut it down, and rises only if the change added to
-// it.
+// Takes in a change that turned other spires from `from` into `to`. As on the floor, a count falls
+// only if the change cut it down, and rises only if the change added to it.
 pub fn Spires.follow(edit self, layout: Layout, from: Spires, to: Spires) {
   for cell, _ in layout.pieces {
     base = base_at(layout, cell) else continue

@@ -33,7 +33,8 @@ pub type Water {
   pub readonly falling: List<Drop>,
   pub readonly drained: Int = 0,
   levels: Map<Cell, Size>,
-  // The two-way ledges whose next drop goes to the right.
+  // Each cell where the last drop to leave a ledge went to the left, so a two-way ledge there sends
+  // its next to the right. That includes a left ledge's cell, and one whose ledge has since gone.
   leaning_right: Set<Cell>,
 }
 

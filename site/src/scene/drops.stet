@@ -4,7 +4,7 @@ import ../rules/water { Drop, Strike }
 import ../state/playback
 import ../state/session
 import ./geometry { Point, cell_size, landing_of, position_of, progress_of, spire_height }
-import ./stalagmites { Dust }
+import ./growth { Dust }
 
 const drop_shape = "M0 -17C2 -9 7 -5 7 0A7 7 0 0 1 -7 0C-7 -5 -2 -9 0 -17Z"
 

@@ -8,7 +8,7 @@ import ./backdrop { Backdrop }
 import ./built { Hollows, LedgesAndCups }
 import ./drops { Bead, Drops, Splashes }
 import ./geometry { Point, cell_under, frame_of }
-import ./stalagmites { Spires, Stalagmites }
+import ./growth { Spires, Stalagmites }
 
 const main_button = 0
 const right_button = 2

@@ -57,7 +57,7 @@ pub fn tick() -> List<Strike> {
   strikes = @current.tick()
   if @current.ticks % ticks_between_saves == 0 {
     catch_up()
-    save_stalagmites()
+    save_growth()
   }
 
   strikes
@@ -73,7 +73,7 @@ pub fn change(make_change: fn(edit Cave) fails Refusal, is_replacement: Bool = f
     return
   }
 
-  if cave == before { return save_stalagmites() }
+  if cave == before { return save_growth() }
   adopt(Change { cave, is_replacement })
   @history.record(before, Change { cave: @current.cave, is_replacement })
 }
@@ -103,7 +103,7 @@ fn save_cave(is_replacement: Bool) {
   if @visit is not none { return }
   @saved_layout.set(@layout)
   if not @layout.is_growing { @saved_tune.set(@current.tune()) }
-  save_stalagmites(is_replacement: is_replacement)
+  save_growth(is_replacement: is_replacement)
 }
 
 // The slot refuses a count that's out of range, and this refuses one that has no piece to stand on.
@@ -111,7 +111,7 @@ fn read_spires() -> Spires {
   if @saved_spires.value.fits(@saved_layout.value) { @saved_spires.value } else { Spires() }
 }
 
-fn save_stalagmites(is_replacement: Bool = false) {
+fn save_growth(is_replacement: Bool = false) {
   if @visit is not none { return }
   @saved_floor.set(@floor)
   @saved_spires.set(@spires)

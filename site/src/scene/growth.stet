@@ -1,4 +1,4 @@
-// The stalagmites that stand in the pool, and those on the pieces.
+// The stalagmites that stand in the pool, and the spires on the pieces.
 import ../rules/cavern { Cell }
 import ../state/session
 import ./geometry { Point, cell_size, landing_of, mix, scatter, spire_height, water_line }
