@@ -40,7 +40,7 @@ pub fn press_in_cave(event: KeyEvent) {
     "ArrowUp" => hand.step(0, -1, carries: event.shift)
     "ArrowDown" => hand.step(0, 1, carries: event.shift)
     "Enter" | " " => if hand.cursor is some(cell) and not event.repeat { hand.tap(cell) }
-    "Delete" | "Backspace" => if hand.cursor is some(cell) { hand.chisel(cell) }
+    "Delete" | "Backspace" => if hand.cursor is some(cell) { hand.remove(cell) }
     else => return
   }
 

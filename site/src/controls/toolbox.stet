@@ -1,7 +1,6 @@
 // The tools, and the choices for the one in hand.
 import icons { Icon }
-import ../rules/layout { Piece }
-import ../rules/tools { Cut, Tool }
+import ../rules/tools { Choice, Tool }
 import ../scene/pieces { DryPiece }
 import ../state/hand
 
@@ -12,17 +11,10 @@ pub view Toolbox() {
   <div class="forms" role="group" aria-labelledby="forms-title">
     <p id="forms-title" class="caption">{forms_title(hand.tool)}</p>
     <div class="choices">
-      for piece in hand.tool.pieces() key form_label(piece) {
-        <button aria-pressed={hand.piece == piece} on.click={hand.choose(piece)}>
-          {form_label(piece)}
+      for choice in hand.tool.choices() key label_of(choice) {
+        <button aria-pressed={hand.choice == choice} on.click={hand.choose(choice)}>
+          {label_of(choice)}
         </button>
-      }
-      if hand.tool == :chisel {
-        for cut in Cut.all {
-          <button aria-pressed={hand.cut == cut} on.click={hand.choose_cut(cut)}>
-            {cut.title}
-          </button>
-        }
       }
     </div>
   </div>
@@ -36,7 +28,7 @@ view ToolButton(tool: Tool) {
     on.click={hand.pick_up(tool)}
   >
     <span class="picture">
-      if hand.choices.get(tool) is some(piece) {
+      if hand.choices[tool] is :piece(piece) {
         <svg viewBox="-52 -52 104 104" aria-hidden="true"><DryPiece piece={piece}/></svg>
       } else {
         <Icon name={icons.pickaxe}/>
@@ -53,12 +45,14 @@ table forms_title(tool: Tool) -> Str {
   :chisel => "Remove, or pare a stone or cup by one"
 }
 
-fn form_label(piece: Piece) -> Text {
-  match piece {
-    :hollow(size) => "{size}"
-    :cup(mark) => "{mark}"
-    :ledge(:left) => "Left"
-    :ledge(:both) => "Both"
-    :ledge(:right) => "Right"
+fn label_of(choice: Choice) -> Text {
+  match choice {
+    :piece(:hollow(size)) => "{size}"
+    :piece(:cup(mark)) => "{mark}"
+    :piece(:ledge(:left)) => "Left"
+    :piece(:ledge(:both)) => "Both"
+    :piece(:ledge(:right)) => "Right"
+    :remove => "Remove"
+    :pare => "Pare"
   }
 }

@@ -98,7 +98,7 @@ test "a pared cup keeps its water unless that makes up its new mark, and never t
   expect tally(grotto) == (1, held, 0)
 
   var cave = copy grotto.cave
-  tools.pare(edit cave, at(0, 0))
+  tools.tap(edit cave, at(0, 0), :pare)
   grotto.rebuild(cave)
   expect grotto.cave.layout == sketch(["{mark - 1}"]) and not grotto.water.is_pouring(at(0, 0))
   expect tally(grotto) == if held == mark - 1 { (1 + held, 0, 0) } else { (1, held, 0) }

@@ -26,13 +26,13 @@ fn after(steps: [Step]) -> Cave {
   for step in steps {
     before = copy cave
     match step {
-      :set(row) => tools.tap(edit cave, at(0, row), :cup(2)) catch _ { continue }
-      :chisel(row) => tools.chisel(edit cave, at(0, row))
+      :set(row) => tools.tap(edit cave, at(0, row), :piece(:cup(2))) catch _ { continue }
+      :chisel(row) => tools.tap(edit cave, at(0, row), :remove)
       :start_over => cave = Cave {}
       :grow(drops) => for _ in 0..drops { cave.floor.deposit(cave.layout, 0) }
       :back => cave = history.go_back(cave)?.cave else continue
       :forward => cave = history.go_forward(cave)?.cave else continue
-      :set_stone(row) => tools.tap(edit cave, at(0, row), :hollow(4)) catch _ { continue }
+      :set_stone(row) => tools.tap(edit cave, at(0, row), :piece(:hollow(4))) catch _ { continue }
       :drag(from, to) => tools.drag(edit cave, at(0, from), at(0, to)) catch _ { continue }
       :strike(row, drops) => drip_on(edit cave, at(0, row), drops)
       :keep_a_ledge => cave = Cave { layout: sketch([".", ".", ".", ".", ".", "^"]) }

@@ -13,10 +13,11 @@ pub table Tool | title: Str | purpose: Str {
   chisel       | "Chisel"   | "Removes, or pares down"
 }
 
-// What a tap with the chisel does.
-pub table Cut | title: Str {
-  remove      | "Remove"
-  pare        | "Pare"
+// What a tool is set to. The last two are the chisel's.
+pub type Choice = piece(Piece) | remove | pare
+
+pub fn Tool.choices(self) -> List<Choice> {
+  if self == :chisel { [:remove, :pare] } else { @pieces().map(piece => Choice.piece(piece)) }
 }
 
 // The pieces that this tool can set down.
@@ -29,7 +30,11 @@ pub fn Tool.pieces(self) -> List<Piece> {
   }
 }
 
-pub table tool_for(piece: Piece) -> Tool {
+pub fn Choice.tool(self) -> Tool {
+  if self is :piece(piece) { tool_for(piece) } else { :chisel }
+}
+
+table tool_for(piece: Piece) -> Tool {
   :hollow(_) => :hollow
   :ledge(_)  => :ledge
   :cup(_)    => :cup
@@ -46,36 +51,110 @@ fn next_form(piece: Piece) -> Piece {
   forms[(index + 1) % forms.size]
 }
 
-// A tap with a piece in hand sets it down, or changes the form of the piece that's already there.
-// With none in hand, it's the chisel's Remove.
-pub fn tap(edit cave: Cave, cell: Cell, in_hand: Piece?) {
+pub fn tap(edit cave: Cave, cell: Cell, choice: Choice) {
   spec before = old cave.layout
-  claim succeeds == (in_hand is none or (before.cavern.has(cell) and size_at(before, cell) < 6))
   claim every other: Cell { other == cell or cave.layout.at(other) == before.at(other) }
-  claim if succeeds and before.at(cell) is none { cave.layout.at(cell) == in_hand }
-  claim if in_hand is not none and 1 <= size_at(before, cell) < 6 {
+  claim match choice {
+    :piece(piece) => if succeeds and before.at(cell) is none { cave.layout.at(cell) == piece }
+    :remove => succeeds and cave.layout.at(cell) is none
+    :pare => cave.layout.pieces.has(cell) == before.pieces.has(cell)
+  }
+
+  match choice {
+    :piece(piece) => set_or_change(edit cave, cell, piece)
+    :remove => remove(edit cave, cell)
+    :pare => pare(edit cave, cell)
+  }
+}
+
+// Whether a tap sounds the piece that it leaves in its cell, even if the tap was refused.
+pub table sounds(choice: Choice, left: Piece) -> Bool {
+  :piece(_) | _                     => true
+  :pare     | :hollow(_) or :cup(_) => true
+  _         | _                     => false
+}
+
+// Sets the piece down, or changes the form of the one that's already there.
+fn set_or_change(edit cave: Cave, cell: Cell, piece: Piece) {
+  spec before = old cave.layout
+  claim succeeds == (before.cavern.has(cell) and size_at(before, cell) < 6)
+  claim every other: Cell { other == cell or cave.layout.at(other) == before.at(other) }
+  claim if succeeds and before.at(cell) is none { cave.layout.at(cell) == piece }
+  claim if 1 <= size_at(before, cell) < 6 {
     size_at(cave.layout, cell) == size_at(before, cell) + 1
   }
 
-  // Only the chisel takes stone away. No other tap raises a note, anywhere in the cave.
-  claim if in_hand is not none { identical(cave.floor, old cave.floor) }
-  claim every other, _ in before.pieces {
-    if in_hand is not none { note_at(cave.layout, other) <= note_at(before, other) }
-  }
+  // It takes no stone away, and raises no note anywhere in the cave.
+  claim identical(cave.floor, old cave.floor)
+  claim every other, _ in before.pieces { note_at(cave.layout, other) <= note_at(before, other) }
 
   // A piece keeps its count through a change of form.
-  claim loses_counts(old cave, cave, cell.below(), if in_hand is none { some(cell) } else { none })
+  claim loses_counts(old cave, cave, cell.below(), none)
 
-  match (in_hand, cave.layout.at(cell)) {
-    (some(piece), none) => cave.layout.set(cell, piece)
-    (some(_), some(there)) => cave.layout.set(cell, next_form(there))
-    (none, _) => chisel(edit cave, cell)
-  }
-
+  cave.layout.set(cell, if cave.layout.at(cell) is some(there) { next_form(there) } else { piece })
   prove every other, _ in before.pieces {
-    if in_hand is not none { note_at(cave.layout, other) <= note_at(before, other) }
+    note_at(cave.layout, other) <= note_at(before, other)
   } by {
     adding_never_raises(before, cave.layout, other)
+  }
+}
+
+// Takes away the piece or the stalagmite that's in this cell.
+fn remove(edit cave: Cave, cell: Cell) {
+  claim cave.layout.at(cell) is none
+  claim every other: Cell {
+    other == cell or cave.layout.at(other) == (old cave.layout).at(other)
+  }
+
+  // It takes down the stalagmite that it touches, and no other.
+  spec before = old cave
+  claim every column: Int {
+    is_struck = column == cell.column and before.floor.catches(before.layout, cell)
+    left = if is_struck { 0 } else { before.floor.height(before.layout, column) }
+    cave.floor.height(before.layout, column) == left
+  }
+
+  claim loses_counts(before, cave, cell.below(), cell)
+
+  if cave.floor.catches(cave.layout, cell) {
+    cave.floor.chip(cell.column)
+  } else {
+    cave.layout.remove(cell)
+    cave.spires.chip(cell.below())
+  }
+}
+
+// Takes a stone's size or a cup's mark down by one.
+fn pare(edit cave: Cave, cell: Cell) {
+  spec before = old cave.layout
+  claim fails == (before.at(cell) == :hollow(1) or before.at(cell) == :cup(2))
+  claim match before.at(cell) {
+    some(:hollow(size)) if size > 1 => size_at(cave.layout, cell) == size - 1
+    some(:cup(mark)) if mark > 2 => cave.layout.at(cell) is some(:cup(next)) and next == mark - 1
+    else => identical(cave, old cave)
+  }
+
+  // No piece is lost, and nothing else that the player chose is changed.
+  claim every other: Cell { cave.layout.pieces.has(other) == before.pieces.has(other) }
+  claim every other: Cell { other == cell or cave.layout.at(other) == before.at(other) }
+  claim cave.layout.cavern == before.cavern and cave.layout.leak == before.leak
+  claim cave.layout.mineral == before.mineral and cave.layout.is_growing == before.is_growing
+
+  // No stalagmite changes, in what's kept of it or in how it stands among the pieces.
+  claim identical(cave.floor, old cave.floor) and identical(cave.spires, old cave.spires)
+  claim every column: Int {
+    cave.floor.height(cave.layout, column) == (old cave.floor).height(before, column)
+  }
+
+  claim every other: Cell {
+    cave.spires.count(cave.layout, other) == (old cave.spires).count(before, other)
+  }
+
+  match cave.layout.at(cell) else return {
+    :hollow(1) | :cup(2) => fail Refusal.fully_pared
+    :hollow(size) => cave.layout.set(cell, :hollow(size - 1))
+    :cup(mark) => cave.layout.set(cell, :cup(mark - 1))
+    :ledge(_) => {}
   }
 }
 
@@ -122,64 +201,6 @@ pub fn drag(edit cave: Cave, from: Cell, to: Cell) {
     note_at(cave.layout, to) <= note_at(before, from)
   } by {
     moving_never_raises(before, from, cave.layout, to)
-  }
-}
-
-pub fn chisel(edit cave: Cave, cell: Cell) {
-  claim cave.layout.at(cell) is none
-  claim every other: Cell {
-    other == cell or cave.layout.at(other) == (old cave.layout).at(other)
-  }
-
-  // It takes down the stalagmite that it touches, and no other.
-  spec before = old cave
-  claim every column: Int {
-    is_struck = column == cell.column and before.floor.catches(before.layout, cell)
-    left = if is_struck { 0 } else { before.floor.height(before.layout, column) }
-    cave.floor.height(before.layout, column) == left
-  }
-
-  claim loses_counts(before, cave, cell.below(), cell)
-
-  if cave.floor.catches(cave.layout, cell) {
-    cave.floor.chip(cell.column)
-  } else {
-    cave.layout.remove(cell)
-    cave.spires.chip(cell.below())
-  }
-}
-
-// Takes a stone's size or a cup's mark down by one.
-pub fn pare(edit cave: Cave, cell: Cell) {
-  spec before = old cave.layout
-  claim fails == (before.at(cell) == :hollow(1) or before.at(cell) == :cup(2))
-  claim match before.at(cell) {
-    some(:hollow(size)) if size > 1 => size_at(cave.layout, cell) == size - 1
-    some(:cup(mark)) if mark > 2 => cave.layout.at(cell) is some(:cup(next)) and next == mark - 1
-    else => identical(cave, old cave)
-  }
-
-  // No piece is lost, and nothing else that the player chose is changed.
-  claim every other: Cell { cave.layout.pieces.has(other) == before.pieces.has(other) }
-  claim every other: Cell { other == cell or cave.layout.at(other) == before.at(other) }
-  claim cave.layout.cavern == before.cavern and cave.layout.leak == before.leak
-  claim cave.layout.mineral == before.mineral and cave.layout.is_growing == before.is_growing
-
-  // No stalagmite changes, in what's kept of it or in how it stands among the pieces.
-  claim identical(cave.floor, old cave.floor) and identical(cave.spires, old cave.spires)
-  claim every column: Int {
-    cave.floor.height(cave.layout, column) == (old cave.floor).height(before, column)
-  }
-
-  claim every other: Cell {
-    cave.spires.count(cave.layout, other) == (old cave.spires).count(before, other)
-  }
-
-  match cave.layout.at(cell) else return {
-    :hollow(1) | :cup(2) => fail Refusal.fully_pared
-    :hollow(size) => cave.layout.set(cell, :hollow(size - 1))
-    :cup(mark) => cave.layout.set(cell, :cup(mark - 1))
-    :ledge(_) => {}
   }
 }
 

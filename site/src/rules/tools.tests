@@ -5,7 +5,7 @@ import ./tuning { note_name }
 test "a tap changes the piece that's there, whatever is in hand" {
   (before, after) = each((".", "3"), ("a", "b"), ("e", "f"), ("^", ">"), (">", "<"), ("8", "2"))
   var cave = Cave { layout: sketch([before]) }
-  tap(edit cave, at(0, 0), :cup(3))
+  tap(edit cave, at(0, 0), :piece(:cup(3)))
   expect cave.layout == sketch([after])
 }
 
@@ -16,11 +16,11 @@ fn notes(cave: Cave, cells: [Cell]) -> List<Text> {
 test "each tap on a stone deepens its whole body, until the stone is size 6" {
   var cave = Cave { layout: sketch(["ad."]) }
   for note in ["A4", "G4"] {
-    tap(edit cave, at(0, 0), :hollow(1))
+    tap(edit cave, at(0, 0), :piece(:hollow(1)))
     expect notes(cave, [at(-1, 0), at(0, 0)]) == [note, note]
   }
 
-  expect tap(edit cave, at(0, 0), :hollow(1)) fails Refusal.full_grown
+  expect tap(edit cave, at(0, 0), :piece(:hollow(1))) fails Refusal.full_grown
   expect cave.layout == sketch(["af."])
 }
 
@@ -48,10 +48,10 @@ test "every piece but the largest hollow has another form" (piece: Piece) {
 test "the chisel takes only what it touches" {
   var cave = Cave { layout: sketch(["a"]) }
   for _ in 0..30 { cave.floor.deposit(cave.layout, 0) }
-  tap(edit cave, at(0, 0), none)
-  tap(edit cave, at(0, 5), none)
+  tap(edit cave, at(0, 0), :remove)
+  tap(edit cave, at(0, 5), :remove)
   expect cave.layout == sketch([]) and cave.floor.height(cave.layout, 0) == 1
-  tap(edit cave, at(0, 6), none)
+  tap(edit cave, at(0, 6), :remove)
   expect cave == Cave {}
 }
 

@@ -54,7 +54,7 @@ fn press(event: PointerEvent) {
 
   // On a Mac, a click with Control held is a right click.
   if event.button == right_button or event.ctrl {
-    hand.chisel(cell)
+    hand.remove(cell)
   } else if event.button == main_button {
     hand.press_on(cell, event.id)
   }

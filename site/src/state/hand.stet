@@ -1,19 +1,19 @@
 // What the player is holding, and where they're pointing it.
 import ../rules/cavern { Cell }
 import ../rules/layout { Layout, Piece }
-import ../rules/tools { Cut, Tool, tool_for }
+import ../rules/tools { Choice, Tool }
 import ./audio
 import ./session
 
 pub var tool = Tool.hollow
 
-const first_choices: List<Piece> = [:hollow(4), :ledge(:both), :cup(3)]
-pub var choices = Map.of(first_choices, piece => (tool_for(piece), piece))
+const first_choices: List<Choice> = [
+  :piece(:hollow(4)), :piece(:ledge(:both)), :piece(:cup(3)), :remove,
+]
 
-// The chisel has none.
-pub live piece = @choices.get(@tool)
-
-pub var cut = Cut.remove
+// Each tool keeps its choice while the others are used.
+pub var choices = Map.of(first_choices, first => (first.tool(), first))
+pub live choice = @choices[@tool]
 
 // A pointer that's down. The cave doesn't change until it's lifted, so a press that's interrupted
 // can just be forgotten.
@@ -41,7 +41,8 @@ pub live preview = preview_layout()
 
 fn ghost_piece() -> Piece? {
   if session.layout.pieces.has(try @cursor) { return none }
-  if @lifted is some(from) { session.layout.at(from) } else { @piece }
+  if @lifted is some(from) { return session.layout.at(from) }
+  if @choice is :piece(piece) { piece } else { none }
 }
 
 fn preview_layout() -> Layout {
@@ -56,22 +57,17 @@ fn preview_layout() -> Layout {
 
 pub fn pick_up(chosen: Tool) { @tool = chosen }
 
-pub fn choose(chosen: Piece) { @choices[tool_for(chosen)] = chosen }
+pub fn choose(chosen: Choice) { @choices[chosen.tool()] = chosen }
 
-pub fn choose_cut(chosen: Cut) { @cut = chosen }
+pub fn tap(cell: Cell) { tap_with(@choice, cell) }
 
-pub fn tap(cell: Cell) {
-  if @tool == :chisel and @cut == :pare { return pare(cell) }
-  session.change((edit cave) => tools.tap(edit cave, cell, @piece))
-  audio.audition(cell)
+// This works whichever tool is in hand.
+pub fn remove(cell: Cell) { tap_with(:remove, cell) }
+
+fn tap_with(used: Choice, cell: Cell) {
+  session.change((edit cave) => tools.tap(edit cave, cell, used))
+  if session.layout.at(cell) is some(left) and tools.sounds(used, left) { audio.audition(cell) }
 }
-
-fn pare(cell: Cell) {
-  session.change((edit cave) => tools.pare(edit cave, cell))
-  if session.layout.at(cell) is some(:hollow(_) | :cup(_)) { audio.audition(cell) }
-}
-
-pub fn chisel(cell: Cell) { session.change((edit cave) => tools.chisel(edit cave, cell)) }
 
 fn move(from: Cell, to: Cell) {
   session.change((edit cave) => tools.drag(edit cave, from, to))
