@@ -54,7 +54,7 @@ h1 { font-size: 2rem; font-weight: 400; font-style: italic; line-height: 1.05; c
 .choices > button { flex: auto; min-width: 0; padding-inline: 0 }
 .elsewhere { display: grid; gap: 0.25rem; margin-top: auto }
 
-/* A message that replaces itself has to have a button, and has no use for it (src/state/hints.stet). */
+/* A message that replaces itself has to have a button, and has no use for it (src/state/messages.stet). */
 .toast button:empty, .toast button:empty + kbd { display: none }
 
 /* A link is one long word, so it's broken anywhere, and scrolls beside the message's cross. */

@@ -36,9 +36,13 @@ def touch_at(tab, point):
     tab.call("Input.dispatchTouchEvent", type="touchEnd", touchPoints=[])
 
 
-def check(tab, address, width, height, presses, press_at):
+def resize(tab, width, height):
     size = {"width": width, "height": height, "deviceScaleFactor": 1, "mobile": False}
     tab.call("Emulation.setDeviceMetricsOverride", **size)
+
+
+def check(tab, address, width, height, presses, press_at):
+    resize(tab, width, height)
     tab.open(address)
     click(tab, "Pause")
     for _ in range(presses):
@@ -60,17 +64,33 @@ def check(tab, address, width, height, presses, press_at):
     wait_until(tab, f"!{MESSAGES}.length")
 
 
+def set_clipboard(browser, setting):
+    browser.call("Browser.setPermission", permission={"name": "clipboard-write"}, setting=setting)
+
+
+def check_copy_takes_message_away(tab, origin):
+    resize(tab, 1280, 800)
+    tab.open(origin)
+    click(tab, "Copy a link to this cave")
+    wait_until(tab, f"{MESSAGES}.length === 1")
+    set_clipboard(tab.browser, "granted")
+    click_at(tab, middle_of(tab, f"{FIND}('Copy a link to this cave')"))
+    wait_until(tab, 'document.body.textContent.includes("The link is copied.")')
+    wait_until(tab, f"!{MESSAGES}.length")
+
+
 def main():
     origin = serve(os.environ["SITE"])
     with chromium() as browser:
-        permission = {"name": "clipboard-write"}
-        browser.call("Browser.setPermission", permission=permission, setting="denied")
+        set_clipboard(browser, "denied")
         tab = Tab(browser)
         for word in [EMPTY_NOOK, FULL_CATHEDRAL]:
             for width, height in [(1280, 800), (390, 800), (320, 568), (568, 320)]:
                 for presses, press_at in [(1, click_at), (3, touch_at)]:
                     check(tab, f"{origin}/?cave={word}", width, height, presses, press_at)
                 print(f"ok: a link of {len(word)} letters at {width} by {height}", flush=True)
+        check_copy_takes_message_away(tab, origin)
+        print("ok: a link that's copied takes the message away", flush=True)
 
 
 if __name__ == "__main__":

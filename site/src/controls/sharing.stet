@@ -4,7 +4,7 @@ import icons { Icon }
 import router
 import widgets/toasts
 import ../rules/link
-import ../state/hints
+import ../state/messages
 import ../state/session
 import ./visiting
 
@@ -12,17 +12,20 @@ pub view ShareButton() {
   <button on.click={copy_link()}><Icon name={icons.link}/>"Copy a link to this cave"</button>
 }
 
-// Copies of a long link would stack up out of the window, so each try replaces the last one's
-// message.
+// It has to stay while the link is copied by hand, and copies of a long one would stack up out of
+// the window.
+live uncopied_link = messages.single(messages.until_closed)
+
 action copy_link() {
   restart if running
 
+  @uncopied_link.hide()
   word = link.encode(session.current.cave)
   address = "{window.location.origin}{window.location.pathname}?cave={word}"
   if await Clipboard.write(address) {
     toasts.show("The link is copied.")
   } else {
-    await hints.show_replaceable("This browser wouldn’t copy it. The link is {address}", 0s)
+    @uncopied_link.show("This browser wouldn’t copy it. The link is {address}")
   }
 }
 

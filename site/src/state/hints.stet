@@ -1,31 +1,19 @@
 // Tells the player why a change was refused.
 import widgets/toasts
 import ../rules/layout { Refusal }
+import ./messages
+
+// A player taps over and over to reach these two limits, so each hint has just one copy.
+live full_grown_hint = messages.single(5s)
+live fully_pared_hint = messages.single(5s)
 
 pub fn explain(refusal: Refusal) {
+  reason = reason_for(refusal)
   match refusal {
-    :full_grown => hint_full_grown()
-    :fully_pared => hint_fully_pared()
-    else => toasts.show(reason_for(refusal))
+    :full_grown => @full_grown_hint.show(reason)
+    :fully_pared => @fully_pared_hint.show(reason)
+    else => toasts.show(reason)
   }
-}
-
-// Tapping over and over would stack these two hints, so each copy replaces the last.
-action hint_full_grown() {
-  restart if running
-
-  await show_replaceable(reason_for(:full_grown), 5s)
-}
-
-action hint_fully_pared() {
-  restart if running
-
-  await show_replaceable(reason_for(:fully_pared), 5s)
-}
-
-// Only a toast with a button goes when its caller is stopped. style.css hides the empty button.
-pub fn show_replaceable(text: Str, duration: Duration) {
-  _ = await toasts.show_with_button(text, "", duration: duration)
 }
 
 table reason_for(refusal: Refusal) -> Str {
