@@ -3,12 +3,15 @@
 import extra/undo
 import ./cave { Cave }
 
-// A replacement is a whole other cave, as from Keep or Start over. No growth carries over into it.
-pub data Change { cave: Cave, is_replacement: Bool = false }
+// An alteration is made to the cave that's there. A replacement is a whole other cave, as from Keep
+// or Start over, and no growth carries over into it.
+pub type ChangeKind = alteration | replacement
+
+pub data Change { cave: Cave, kind: ChangeKind }
 
 // The cave between two changes. It grew from `first` to `last`, so a change did only what sets one
 // version's last cave apart from the next one's first.
-data Version { first: Cave = Cave {}, last: Cave = Cave {}, is_replacement: Bool = false }
+data Version { first: Cave = Cave {}, last: Cave = Cave {}, made_by: ChangeKind = :alteration }
 
 pub type History { others: undo.History<Version>, present: Version }
 
@@ -23,24 +26,24 @@ pub fn History.can_redo(self) -> Bool { @others.can_redo() }
 pub fn History.record(edit self, before: Cave, change: Change) {
   if change.cave == before { return }
   @others.record(Version { ..@present, last: before })
-  @present = Version { first: change.cave, is_replacement: change.is_replacement }
+  @present = Version { first: change.cave, made_by: change.kind }
 }
 
 // This returns none if there's nothing to undo.
 pub fn History.go_back(edit self, now: Cave) -> Change? {
   if not @can_undo() { return none }
   changed = replace(edit @present.first, now)
-  is_replacement = @present.is_replacement
+  kind = @present.made_by
   @others.undo(edit @present)
-  if not is_replacement { @present.last = now.following(changed, @present.last) }
-  Change { cave: @present.last, is_replacement }
+  if kind == :alteration { @present.last = now.following(changed, @present.last) }
+  Change { cave: @present.last, kind }
 }
 
 pub fn History.go_forward(edit self, now: Cave) -> Change? {
   if not @can_redo() { return none }
   undone = replace(edit @present.last, now)
   @others.redo(edit @present)
-  is_replacement = @present.is_replacement
-  if not is_replacement { @present.first = now.following(undone, @present.first) }
-  Change { cave: @present.first, is_replacement }
+  kind = @present.made_by
+  if kind == :alteration { @present.first = now.following(undone, @present.first) }
+  Change { cave: @present.first, kind }
 }

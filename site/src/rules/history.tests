@@ -20,6 +20,11 @@ type Step =
   | keep_a_ledge
   | keep_a_stone(Row, u8)
 
+table kind_of(step: Step) -> ChangeKind {
+  :start_over or :keep_a_ledge or :keep_a_stone(_, _) => :replacement
+  else => :alteration
+}
+
 // As on the page, a step that's refused changes nothing.
 fn after(steps: [Step]) -> Cave {
   var cave = Cave {}, history = History()
@@ -45,8 +50,7 @@ fn after(steps: [Step]) -> Cave {
 
     if step is not :grow(_) | :strike(_, _) | :back | :forward {
       cave = cave.fitted()
-      is_replacement = step is :start_over | :keep_a_ledge | :keep_a_stone(_, _)
-      history.record(before, Change { cave, is_replacement })
+      history.record(before, Change { cave, kind: kind_of(step) })
     }
   }
 
