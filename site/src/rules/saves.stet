@@ -2,11 +2,16 @@
 import json { Json }
 import ./cave { Cave }
 import ./cavern { Cell }
+import ./history { ChangeKind }
 
-// Saves are numbered, so that a tab can tell when it has missed some. A replacement is a whole
-// other cave, as from Keep or Start over, or from undoing one.
+// Saves are numbered, so that a tab can tell when it has missed some. `is_replacement` is the
+// saved form of the change's kind. Undoing a replacement is one too.
 pub data Stamp { number: Int = 0, is_replacement: Bool = false }
 Stamp is Json
+
+pub fn Stamp.next(self, kind: ChangeKind) -> Stamp {
+  Stamp { number: @number + 1, is_replacement: kind == :replacement }
+}
 
 // Its parts are written one by one, so they may not fit each other yet.
 pub data Save { cave: Cave, stamp: Stamp }
@@ -39,8 +44,7 @@ pub fn caught_up(own: Cave, seen: Save, latest: Save, has_slept: Bool) -> Cave {
 
   // What's unsaved here can be merged only with the very next save of the same cave. It mustn't
   // move a stage that the player is keeping, either.
-  next = Stamp { number: seen.stamp.number + 1, is_replacement: false }
-  is_next = latest.stamp == seen.stamp or latest.stamp == next
+  is_next = latest.stamp == seen.stamp or latest.stamp == seen.stamp.next(:alteration)
   if has_slept or not is_next or not to.layout.is_growing { return to }
   own.merged(from, to)
 }
