@@ -20,7 +20,7 @@ action copy_link() {
   restart if running
 
   @uncopied_link.hide()
-  word = link.encode(session.current.cave)
+  word = link.encode(session.current().cave)
   address = "{window.location.origin}{window.location.pathname}?cave={word}"
   if await Clipboard.write(address) {
     toasts.show("The link is copied.")

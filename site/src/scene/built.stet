@@ -9,16 +9,16 @@ import ./geometry { center_of }
 import ./pieces { Cup, Ledge }
 
 pub view LedgesAndCups() {
-  water = session.current.water
+  live water = session.current().water
 
   for cell, piece in session.layout.pieces key center_of(cell).pair() {
     <g transform="translate({center_of(cell).pair()})">
       match piece {
-        :ledge(slope) => <Ledge slope={slope} leans_right={water.leans_right(cell)}/>
+        :ledge(slope) => <Ledge slope={slope} leans_right={@water.leans_right(cell)}/>
         :cup(mark) => <Cup
           mark={mark}
-          level={water.level(cell)}
-          is_pouring={water.is_pouring(cell)}
+          level={@water.level(cell)}
+          is_pouring={@water.is_pouring(cell)}
         />
         :hollow(_) => {}
       }

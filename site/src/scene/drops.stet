@@ -9,7 +9,7 @@ import ./growth { Dust }
 const drop_shape = "M0 -17C2 -9 7 -5 7 0A7 7 0 0 1 -7 0C-7 -5 -2 -9 0 -17Z"
 
 pub view Drops() {
-  for index, drop in session.current.water.falling key index {
+  for index, drop in session.current().water.falling key index {
     <path class="drop" d={drop_shape} transform="translate({place_of(drop).pair()})"/>
   }
 }
@@ -37,7 +37,7 @@ fn lift_at(cell: Cell) -> F64 {
 // The next drop, which swells on the tip of the leak until it falls.
 pub view Bead() {
   ticks_apart = session.layout.leak.ticks_apart
-  waited = F64((session.current.ticks - 1).floor_mod(ticks_apart)) + playback.phase
+  waited = F64((session.current().ticks - 1).floor_mod(ticks_apart)) + playback.phase
 
   <path
     class="bead"

@@ -16,19 +16,23 @@ data Visit { title: Text, workshop: Workshop }
 var visit: Visit? = none
 pub live visiting = @visit?.title
 
-live shown = if @visit is some(away) { away.workshop } else { home.workshop }
-pub live current = @shown.grotto
+// These two aren't live values, which would be compared in full on every tick.
+fn shown() -> Workshop {
+  if @visit is some(away) { away.workshop } else { home.workshop }
+}
+
+pub fn current() -> Grotto { shown().grotto }
 
 // The water changes on every tick. Views that read only these aren't drawn again for that.
-pub live layout = @current.cave.layout
-pub live floor = @current.cave.floor
-pub live spires = @current.cave.spires
-pub live can_undo = @shown.can_undo()
-pub live can_redo = @shown.can_redo()
+pub live layout = current().cave.layout
+pub live floor = current().cave.floor
+pub live spires = current().cave.spires
+pub live can_undo = shown().can_undo()
+pub live can_redo = shown().can_redo()
 
 pub fn tick() -> List<Strike> {
   strikes = if edit @visit is some(away) { away.workshop.tick() } else { home.tick() }
-  if @current.ticks % ticks_between_saves == 0 { work_on_shown((edit _) => :growth) }
+  if current().ticks % ticks_between_saves == 0 { work_on_shown((edit _) => :growth) }
   strikes
 }
 
