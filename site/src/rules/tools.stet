@@ -51,13 +51,17 @@ fn next_form(piece: Piece) -> Piece {
   forms[(index + 1) % forms.size]
 }
 
+// Every tap comes through here. The function for each choice claims the rest of what it does.
 pub fn tap(edit cave: Cave, cell: Cell, choice: Choice) {
   spec before = old cave.layout
   claim every other: Cell { other == cell or cave.layout.at(other) == before.at(other) }
   claim match choice {
-    :piece(piece) => if succeeds and before.at(cell) is none { cave.layout.at(cell) == piece }
+    :piece(piece) => (if succeeds and before.at(cell) is none { cave.layout.at(cell) == piece })
+      and every other, _ in before.pieces { note_at(cave.layout, other) <= note_at(before, other) }
     :remove => succeeds and cave.layout.at(cell) is none
     :pare => cave.layout.pieces.has(cell) == before.pieces.has(cell)
+      and identical(cave.floor, old cave.floor)
+      and identical(cave.spires, old cave.spires)
   }
 
   match choice {
